@@ -1,0 +1,96 @@
+// Turns the times between edges into bits, in one pass.
+//
+// The decoder is never told the sender's rate. It keeps the last eight pulses, and takes a bit's
+// length to be their total time over their total bits. The sync pattern fills that window with
+// pulses of one bit each, and from then on it slides along, following the sender's drift.
+must not panic
+
+import ./frame { Body }
+import ./timing
+
+const window_size = frame.sync_bits
+
+type Width = Int where 1 <= it <= timing.second
+type Run = Int where 1 <= it <= frame.longest_run
+type Position = Int where 0 <= it < frame.sync_bits + frame.reply_bits
+type Slot = Int where 0 <= it < window_size
+
+type Window { widths: [Width; window_size], runs: [Run; window_size], oldest: Slot = 0 }
+
+fn Window.new(bit: Width) -> Window {
+  Window { widths: [bit; window_size], runs: [1; window_size] }
+}
+
+fn Window.add(edit self, width: Width, run: Run) {
+  @widths[@oldest] = width
+  @runs[@oldest] = run
+  @oldest = (@oldest + 1) % window_size
+}
+
+fn Window.rate(self) -> Int { @runs.sum() * timing.second / @widths.sum() }
+
+// How far an edge may be from where it belongs, as a share of one bit, apart from the wander that
+// builds up over a pulse.
+const max_jitter_percent = 10
+
+// How many bits a pulse holds, given that `bits` bits lately took `time`. It's none if no lone
+// sender would make such a pulse.
+fn bits_in(width: Width, time: Int, bits: Int) -> Run? {
+  require 1 <= time <= window_size * timing.second and 1 <= bits <= window_size * frame.longest_run
+
+  run = try Run.of((2 * width * bits + time) / (2 * time))
+  error = (width * bits - run * time).abs()
+  allowed_percent = max_jitter_percent + run * timing.max_wander_percent
+  if 100 * error <= allowed_percent * time { run } else { none }
+}
+
+// A pulse that can't be part of the frame, at `position` bits from its start. `rate` is the
+// sender's rate until then.
+pub data Misfit { position: Int, width: Int, rate: Int }
+
+pub type Decoder {
+  window: Window,
+  pub readonly position: Position = 0,  // how many bits came before the last edge
+
+  // The bits so far, and after them the wire's present level. So a frame's last high bits, which
+  // no edge ends, are already in place.
+  pub readonly body: Body = 0,
+
+  pub readonly sync_rate: Int? = none,
+  pub readonly misfit: Misfit? = none,  // Decoding stops at the first.
+}
+
+// Make one at a frame's first falling edge.
+pub fn Decoder.new() -> Decoder { Decoder { window: Window(timing.nominal_bit) } }
+
+// The sender's rate over the last few pulses.
+pub fn Decoder.rate(self) -> Int { @window.rate() }
+
+// Takes the time from one edge to the next.
+pub fn Decoder.add_pulse(edit self, time: Int) {
+  claim never allocates
+
+  if @misfit is none and not @accept(time) {
+    @misfit = Misfit { position: @position, width: time, rate: @rate() }
+  }
+}
+
+// Returns false, and changes nothing, if the pulse doesn't fit.
+fn Decoder.accept(edit self, time: Int) -> Bool {
+  width = Width.of(time) else return false
+  if @position == 0 {
+    @window = Window(width)
+    @position = 1
+    return true
+  }
+
+  run = bits_in(width, @window.widths.sum(), @window.runs.sum()) else return false
+  if @position < frame.sync_bits and run != 1 { return false }
+  next = Position.of(@position + run) else return false
+
+  @position = next
+  @window.add(width, run)
+  if next == frame.sync_bits { @sync_rate = @rate() }
+  if next > frame.sync_bits { @body ^= u64.max_value() <<% (next - frame.sync_bits) }
+  true
+}
