@@ -14,3 +14,16 @@ pub const max_rate = 22_000
 pub const max_wander_percent = 5
 
 pub fn is_rate_allowed(rate: Int) -> Bool { min_rate <= rate <= max_rate }
+
+// A poll opens with a break, which is longer than any low in a reply, even one at half the rate.
+pub const break_bits = 30
+
+// The pause after a break, and before a reply.
+pub const pause_bits = 2
+
+// After this long with no edge, a reply is over or isn't coming. It has to stay shorter than any
+// reply: then a short that hides a whole reply also spoils the echo of the probe that follows it.
+pub const quiet_time = 24 * nominal_bit
+
+// A sound wire follows its driver within this time.
+pub const max_lag = 10 * microsecond
