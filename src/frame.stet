@@ -39,7 +39,7 @@ fn byte_at(body: Body, index: Int) -> u8 {
 }
 
 // A request holds the address and then its complement, so bits that are only pulled one way can't
-// turn it into another part's. Its last data bit is low, so that it always ends with an edge.
+// turn it into another part's.
 pub fn encode_request(address: Address) -> Body {
   prepend(address | ((address ^ 7) << 3), u64.max_value())
 }

@@ -1,23 +1,66 @@
 // A simulated bicycle, which the tester reaches as its Wire. Time jumps from event to event.
 import random
+import /src/frame { Message }
+import /src/parts { Part }
 import /src/wire { Wire }
 import ./cable { Cable, Short }
+import ./node { Defect, Node }
 
 // What's wrong with the bicycle. By default, nothing is.
-pub data Setup { seed: Int = 1, rise: Int = cable.sound_rise, short: Short? = none }
-
-pub type Bike { cable: Cable, time: Int = 0, is_tester_pulling: Bool = false }
-
-pub fn Bike.new(setup: Setup) -> Bike {
-  Bike { cable: Cable(setup.rise, setup.short, random.new(setup.seed)) }
+pub data Setup {
+  seed: Int = 1,
+  rise: Int = cable.sound_rise,
+  short: Short? = none,
+  cut_before: Part? = none,
+  twins: List<Part> = [],  // Each is a second, sound part with the same address.
+  defects: List<(Part, Defect)> = [],
 }
 
-fn Bike.drive_cable(edit self) { @cable.drive(@time, @is_tester_pulling) }
+table reading_of(part: Part) -> u16 {
+  :battery => 36_400
+  :motor   => 0
+  :pedals  => 0
+  :display => 2_817
+  :light   => 255
+}
+
+pub fn message_of(part: Part) -> Message {
+  Message { address: part.address, serial: 17 * part.address, reading: reading_of(part) }
+}
+
+pub type Bike { cable: Cable, nodes: List<Node>, time: Int = 0, is_tester_pulling: Bool = false }
+
+pub fn Bike.new(setup: Setup) -> Bike {
+  var rng = random.new(setup.seed), nodes = List<Node>()
+  for part in Part.all {
+    if setup.cut_before == part { break }
+    message = message_of(part)
+    defects = setup.defects.filter(((owner, _)) => owner == part).map(((_, defect)) => defect)
+    nodes.push(Node(part.address, message, defects, random.new(rng.next())))
+    if setup.twins.has(part) {
+      twin = Message { ..message, serial: message.serial + 100 }
+      nodes.push(Node(part.address, twin, [], random.new(rng.next())))
+    }
+  }
+
+  Bike { cable: Cable(setup.rise, setup.short, rng), nodes }
+}
+
+fn Bike.drive_cable(edit self) {
+  @cable.drive(@time, @is_tester_pulling or @nodes.any(each => each.is_pulling))
+}
 
 // Moves on to the next event, or to the deadline, and returns whether the wire changed.
 fn Bike.step(edit self, deadline: Int) -> Bool {
   @time = @cable.next_event(deadline)
+  for each in @nodes { @time = each.next_event(@time) }
+
   has_changed = @cable.advance(@time)
+  for edit each in @nodes {
+    each.advance(@time, @cable.is_high)
+    if has_changed { each.hear_edge(@time, @cable.is_high) }
+  }
+
   @drive_cable()
   has_changed
 }

@@ -1,0 +1,10 @@
+// The parts that a bicycle should have, in their order along the cable from the tester's plug.
+import ./frame { Address }
+
+pub table Part | address: Address | unit: Str {
+  battery      | 1                | "mV"
+  motor        | 2                | "rpm"
+  pedals       | 3                | "W"
+  display      | 4                | "km"
+  light        | 5                | "mA"
+}
