@@ -48,6 +48,11 @@ fn bits_in(width: Width, time: Int, bits: Int) -> Run? {
 // sender's rate until then.
 pub data Misfit { position: Int, width: Int, rate: Int }
 
+// The pulse's length in bits.
+pub fn Misfit.bits(self) -> F64 { F64(@width) * F64(@rate) / F64(timing.second) }
+
+pub fn Misfit.is_overlong(self) -> Bool { @bits().round() > F64(frame.longest_run) }
+
 pub type Decoder {
   window: Window,
   pub readonly position: Position = 0,  // how many bits came before the last edge

@@ -21,7 +21,7 @@ pub const break_bits = 30
 // The pause after a break, and before a reply.
 pub const pause_bits = 2
 
-// After this long with no edge, a reply is over or isn't coming. It has to stay shorter than any
+// After this long high, a reply is over or isn't coming. It has to stay shorter than any
 // reply: then a short that hides a whole reply also spoils the echo of the probe that follows it.
 pub const quiet_time = 24 * nominal_bit
 
