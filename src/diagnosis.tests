@@ -1,0 +1,82 @@
+import ./bike/bike { Bike, Setup }
+import ./bike/cable { Rail, Short }
+import ./bike/node { Defect }
+import ./wire { Wire }
+
+fn findings_of(setup: Setup, rounds: Int = 8) -> List<Finding> {
+  with Wire = Bike(setup) { diagnose(tester.survey(rounds)) }
+}
+
+fn causes_of(setup: Setup, rounds: Int = 8) -> List<Cause> {
+  findings_of(setup, rounds).map(finding => finding.cause)
+}
+
+test "a sound bicycle has no findings" (seed: Int) { expect causes_of(Setup { seed }) == [] }
+
+test "a dead display is blamed, by its own polls" {
+  expect findings_of(Setup { defects: [(:display, :dead)] }, 3)
+    == [Finding { cause: :part(:display, :silent), cited: [3, 8, 13] }]
+}
+
+test "a steady fault of the wire is named, and hides a dead part" {
+  dead = Setup { defects: [(:display, :dead)] }
+  expect causes_of(Setup { ..dead, short: :solid(:ground) }) == [:wire(:short_to_ground)]
+  expect causes_of(Setup { ..dead, short: :solid(:supply) }) == [:wire(:short_to_supply)]
+  expect causes_of(Setup { ..dead, rise: each(11_000, 40_000, 120_000, 1_000_000) })
+    == [:wire(:slow_edges)]
+}
+
+test "a chafed wire is named, and a dead part's silence is withheld" (seed: Int, rail: Rail) {
+  causes = causes_of(Setup { seed, short: :chafed(rail), defects: [(:display, :dead)] }, 30)
+  expect Set.of(causes) == Set.of([Cause.wire(:passing_short), Cause.withheld])
+}
+
+test "whatever else is wrong, no part is blamed on a shorted wire" (
+  seed: Int,
+  short: Short,
+  twins: List<Part>,
+  defects: List<(Part, Defect)>,
+) {
+  expect causes_of(Setup { seed, short, twins, defects })
+    .all(cause => cause is :wire(_) | :withheld)
+}
+
+test "a cut is placed, unless only the last part is beyond it" (part: Part) {
+  expected: Cause = if part is :light { :part(:light, :silent) } else { :cut_before(part) }
+  expect causes_of(Setup { cut_before: part }) == [expected]
+}
+
+test "a dead part on the near side of a cut is still blamed" {
+  expect causes_of(Setup { cut_before: :display, defects: [(:battery, :dead)] })
+    == [:part(:battery, :silent), :cut_before(:display)]
+}
+
+table Trouble   | defect: Defect? | fault: PartFault? {
+  sound         | none            | none
+  slightly_fast | :rate(5)        | none
+  twin          | none            | :collision
+  flaky         | :flaky          | :silent
+  garbled       | :garbled        | :garbled
+  half_rate     | :rate(-50)      | :wrong_rate
+  double_rate   | :rate(100)      | :wrong_rate
+  slowing       | :drift(-20)     | :wrong_rate
+  speeding      | :drift(20)      | :wrong_rate
+}
+
+type SoundRise = Int where 1_000 <= it <= 10_000
+
+test "on a sound wire, the findings are just the faults that were planted" (
+  seed: Int,
+  rise: SoundRise,
+  troubles: [Trouble; 5],
+) {
+  var setup = Setup { seed, rise }, expected = Set<Cause>()
+  for index, part in Part.all {
+    trouble = troubles[index]
+    if trouble is :twin { setup.twins.push(part) }
+    if trouble.defect is some(defect) { setup.defects.push((part, defect)) }
+    if trouble.fault is some(fault) { expected.add(:part(part, fault)) }
+  }
+
+  expect Set.of(causes_of(setup, 30)) == expected
+}
