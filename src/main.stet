@@ -1,8 +1,10 @@
 // bikebus: tests the single-wire bus of a simulated electric bicycle.
 import cli
 import ./bike/bike { Bike }
+import ./diagnosis
 import ./evidence
 import ./options { Options }
+import ./report
 import ./tester
 import ./wire { Wire }
 
@@ -11,7 +13,10 @@ fn main() -> u8 {
   polls = with Wire = Bike(chosen.setup()) { tester.survey(chosen.rounds) }
   if chosen.log {
     for index, poll in polls { Console.print(evidence.poll_line(index, poll)) }
+    Console.print("")
   }
 
-  0
+  findings = diagnosis.diagnose(polls)
+  for line in report.lines(polls, findings) { Console.print(line) }
+  if findings.is_empty() { 0 } else { 1 }
 }

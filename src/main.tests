@@ -39,3 +39,69 @@ test "a wrong command line is refused" with scenarios {
   refusal = CommandResult { exit_code: 2, stderr: "bikebus: {message} (see --help)\n" }
   with_tool(() => { expect run_command(arguments) == refusal })
 }
+
+test "the report on a dead display" with scenarios {
+  expected = """
+    wire     40 of 40 echoes good
+    battery  8 of 8 replies good, 19,447 to 20,206 bit/s
+    motor    8 of 8 replies good, 19,658 to 20,383 bit/s
+    pedals   8 of 8 replies good, 19,642 to 20,327 bit/s
+    display  0 of 8 replies good
+    light    8 of 8 replies good, 19,639 to 20,304 bit/s
+
+    FAULT: no reply from the display, though the tester's echo is good.
+      Check its plug and its power, then replace it.
+      Evidence, from 8 polls: #4, #9, #14, #19, #24, #29, #34, #39
+        #4   display  echo good, rise 2.0 us | NO REPLY
+        #9   display  echo good, rise 2.0 us | NO REPLY
+        #14  display  echo good, rise 2.0 us | NO REPLY
+    """
+  with_tool(() => {
+    expect run_command("--dead display") == CommandResult { exit_code: 1, stdout: "{expected}\n" }
+  })
+}
+
+// The line that opens each of a report's paragraphs, after the summary.
+fn headlines(output: Str) -> Text {
+  paragraphs = output.split_text("\n\n").list()
+  paragraphs[1..].map(paragraph => paragraph.cut('\n').0).join("\n")
+}
+
+test "a bicycle within its limits is healthy" with scenarios {
+  arguments = each("", "--rise 10", "--rate display=-6 --rate motor=+6")
+  with_tool(() => {
+    run = run_command(arguments)
+    expect run.exit_code == 0
+    expect headlines(run.stdout) == "HEALTHY: every echo and every reply was good."
+  })
+}
+
+test "each fault is reported as what it is" with scenarios {
+  (arguments, expected) = each(
+    ("--dead display --short ground", "FAULT: the wire is shorted to ground."),
+    ("--dead display --short supply", "FAULT: the wire is shorted to the supply."),
+    ("--dead display --rise 40", "FAULT: the wire rises too slowly. The limit is 10 us."),
+    (
+      "--dead display --chafe ground",
+      """
+        FAULT: the wire has a short that comes and goes.
+        NOT JUDGED: some replies were bad or missing, but the wire may be the cause.
+        """,
+    ),
+    ("--cut display", "FAULT: nothing answers from the display on, so the cable is probably cut."),
+    ("--flaky motor", "FAULT: no reply from the motor, though the tester's echo is good."),
+    ("--rate motor=-15", "FAULT: the bit rate of the motor is outside 18,000 to 22,000 bit/s."),
+    ("--drift light=20", "FAULT: the bit rate of the light is outside 18,000 to 22,000 bit/s."),
+    ("--twin display", "FAULT: two parts answer together at the address of the display."),
+    ("--garble light --rounds 3", "FAULT: replies from the light keep time, but have wrong bits."),
+    (
+      "--garble light --rounds 2",
+      "SUSPECTED: replies from the light keep time, but have wrong bits.",
+    ),
+  )
+  with_tool(() => {
+    run = run_command(arguments)
+    expect run.exit_code == 1
+    expect headlines(run.stdout) == expected
+  })
+}

@@ -26,3 +26,9 @@ expect_text err 'has to be one of'
 
 expect_exit 0 "$PROGRAM" --help
 expect_text out usage
+
+# A million polls.
+expect_exit 1 "$PROGRAM" --rounds 200000 --dead display
+expect_text out 'battery  200000 of 200000 replies good'
+expect_text out 'from 200,000 polls: #4, #9, ..., #999999'
+test "$(grep -c '^[A-Z]' out)" = 1

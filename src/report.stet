@@ -1,0 +1,132 @@
+// The report for the mechanic: how each part did, and then each finding with its evidence.
+import ./diagnosis { Cause, Finding }
+import ./evidence { poll_name }
+import ./parts { Part }
+import ./tester { Poll }
+import ./timing
+
+// A finding with fewer polls than this could be a fluke, and is only reported as a suspicion.
+const min_firm_polls = 3
+
+const max_quoted_polls = 3
+const max_listed_series = 8
+
+pub fn lines(polls: [Poll], findings: [Finding]) -> List<Text> {
+  good_echoes = polls.count(poll => poll.echo.verdict() is :good)
+  var output: List<Text> = ["wire     {good_echoes} of {polls.size} echoes good"]
+  for part in Part.all { output.push(part_summary(part, polls)) }
+  if findings.is_empty() {
+    output.append(["", "HEALTHY: every echo and every reply was good."])
+  }
+
+  for finding in findings.sorted_by(finding => urgency(finding.cause)) {
+    output.push("")
+    output.append(finding_lines(finding, polls))
+  }
+
+  output
+}
+
+fn part_summary(part: Part, polls: [Poll]) -> Text {
+  var asked = 0, good = 0, rates = List<Int>()
+  for poll in polls {
+    if poll.part != part { continue }
+    asked += 1
+    if poll.reply is :good(_) { good += 1 }
+    if poll.reply is :good(answer) | :wrong_rate(answer) {
+      rates.extend([answer.first_rate, answer.last_rate])
+    }
+  }
+
+  var line = "{part.name.pad_end(8)} {good} of {asked} replies good"
+  if rates.min() is some(low) and rates.max() is some(high) {
+    line.add(", {low.with_commas()} to {high.with_commas()} bit/s")
+  }
+
+  line
+}
+
+fn finding_lines(finding: Finding, polls: [Poll]) -> List<Text> {
+  var output: List<Text> = [
+    "{label(finding)}: {headline(finding.cause)}",
+    "  {advice(finding.cause)}",
+    "  Evidence, from {finding.cited.size.with_noun("poll", "polls")}: {citation(finding.cited)}",
+  ]
+  for index in finding.cited.first_items(max_quoted_polls) {
+    output.push("    {evidence.poll_line(index, polls[index])}")
+  }
+
+  output
+}
+
+fn label(finding: Finding) -> Text {
+  if finding.cause is :withheld { return "NOT JUDGED" }
+  if finding.cited.size < min_firm_polls { "SUSPECTED" } else { "FAULT" }
+}
+
+// The order in which to mend things.
+table urgency(cause: Cause) -> Int {
+  :wire(_) or :cut_before(_) => 0
+  :part(_, _)                => 1
+  :withheld                  => 2
+}
+
+fn headline(cause: Cause) -> Text {
+  match cause {
+    :wire(:short_to_ground) => "the wire is shorted to ground."
+    :wire(:short_to_supply) => "the wire is shorted to the supply."
+    :wire(:passing_short) => "the wire has a short that comes and goes."
+    :wire(:slow_edges) =>
+      "the wire rises too slowly. The limit is {timing.max_lag / timing.microsecond} us."
+    :cut_before(part) => "nothing answers from the {part.name} on, so the cable is probably cut."
+    :part(part, :silent) => "no reply from the {part.name}, though the tester's echo is good."
+    :part(part, :wrong_rate) => {
+      limits = "{timing.min_rate.with_commas()} to {timing.max_rate.with_commas()}"
+      "the bit rate of the {part.name} is outside {limits} bit/s."
+    }
+    :part(part, :collision) => "two parts answer together at the address of the {part.name}."
+    :part(part, :garbled) => "replies from the {part.name} keep time, but have wrong bits."
+    :withheld => "some replies were bad or missing, but the wire may be the cause."
+  }
+}
+
+table advice(cause: Cause) -> Str {
+  :wire(:short_to_ground) or :wire(:short_to_supply) => "Look for a pinched cable, then unplug the parts one by one."
+  :wire(:passing_short)  => "Look for chafing where the cable bends or enters the frame."
+  :wire(:slow_edges)     => "Look for water or corrosion in the plugs, or a weak pull-up."
+  :cut_before(:battery)  => "Check the tester's plug, and that the battery is switched on."
+  :cut_before(_)         => "Check the cable and plugs just before that part."
+  :part(:light, :silent) => "It's last on the cable, so check that stretch as well as the light."
+  :part(_, :silent)      => "Check its plug and its power, then replace it."
+  :part(_, :wrong_rate)  => "Its clock isn't holding its calibration. Replace it."
+  :part(_, :collision)   => "Look for a spare or an add-on that was given the same address."
+  :part(_, :garbled)     => "Reload its firmware, or replace it."
+  :withheld              => "No part is blamed. Mend the wire, then test again."
+}
+
+// Names every cited poll. A long, evenly spaced series is written as "#4, #9, ..., #99".
+fn citation(cited: [Int]) -> Text {
+  var names = List<Text>(), next = 0
+  while next < cited.size {
+    rest = cited[next..]
+    size = series_size(rest)
+    if size > max_listed_series {
+      names.push("{poll_name(rest[0])}, {poll_name(rest[1])}, ..., {poll_name(rest[size - 1])}")
+      next += size
+    } else {
+      names.push(poll_name(rest[0]))
+      next += 1
+    }
+  }
+
+  names.join(", ")
+}
+
+// How many numbers at the start are evenly spaced.
+fn series_size(numbers: [Int]) -> Int {
+  for at in 2..numbers.size {
+    if numbers[at] - numbers[at - 1] != numbers[1] - numbers[0] { return at }
+  }
+
+  numbers.size
+}
