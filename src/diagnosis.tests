@@ -80,3 +80,8 @@ test "on a sound wire, the findings are just the faults that were planted" (
 
   expect Set.of(causes_of(setup, 30)) == expected
 }
+
+test "a slow, garbled reply isn't interrupted and then taken for a short" {
+  setup = Setup { defects: [(:light, :rate(-50)), (:light, :garbled)] }
+  expect causes_of(setup, 1000) == [:part(:light, :garbled)]
+}

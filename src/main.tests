@@ -22,7 +22,9 @@ test "the log gives each kind of bad echo its evidence" with scenarios {
     ("--rise 70", "echo SLOW, rise 69.8 us, 18 edges sent, 7 heard"),
     ("--short ground", "echo STUCK LOW, 18 edges sent, 0 heard"),
     ("--short supply", "echo STUCK HIGH, 18 edges sent, 0 heard"),
-    ("--chafe ground --seed 3", "echo ERRATIC, worst rise 50.0 us, 20 edges sent, 10 heard"),
+    ("--chafe ground --seed 300", "echo ERRATIC, worst rise 730.2 us, 20 edges sent, 19 heard"),
+    ("--chafe ground --seed 300", "echo ERRATIC, 16 edges sent, 3 heard, 1 stray or missed"),
+    ("--chafe ground --seed 300", "echo ERRATIC, low at rest, 18 edges sent, 17 heard"),
   )
   with_tool(() => { expect run_command("--log {fault}").stdout.contains(words) })
 }

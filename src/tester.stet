@@ -60,7 +60,7 @@ fn send_request(edit heard: Echo, part: Part) {
 fn listen(rise: Int) -> Decoder? {
   give_up = Wire.now() + max_reply_time
   var received: Decoder? = none, last_edge = 0
-  while next_reply_edge(give_up) is some(heard_at) {
+  while next_reply_edge(received is not none, give_up) is some(heard_at) {
     is_rising = Wire.is_high()
     edge = if is_rising { heard_at - rise } else { heard_at }
     if edit received is some(decoder) {
@@ -76,10 +76,10 @@ fn listen(rise: Int) -> Decoder? {
 }
 
 // A low wire isn't a quiet one: two senders can keep it low between them for most of a reply.
-fn next_reply_edge(give_up: Int) -> Int? {
-  Wire.next_edge(
-    if Wire.is_high() { min(Wire.now() + timing.quiet_time, give_up) } else { give_up }
-  )
+fn next_reply_edge(has_begun: Bool, give_up: Int) -> Int? {
+  if not Wire.is_high() { return Wire.next_edge(give_up) }
+  patience = if has_begun { timing.quiet_time } else { timing.reply_timeout }
+  Wire.next_edge(min(Wire.now() + patience, give_up))
 }
 
 fn reply_from(part: Part, received: Decoder?) -> Reply {

@@ -21,9 +21,15 @@ pub const break_bits = 30
 // The pause after a break, and before a reply.
 pub const pause_bits = 2
 
-// After this long high, a reply is over or isn't coming. It has to stay shorter than any
-// reply: then a short that hides a whole reply also spoils the echo of the probe that follows it.
-pub const quiet_time = 24 * nominal_bit
+// How long the tester waits for a reply to begin. It has to stay shorter than any reply: then a
+// short that hides a whole reply also spoils the echo of the probe that follows it.
+pub const reply_timeout = 24 * nominal_bit
+
+// After this long high, a reply is over, even if it's both slow and garbled.
+pub const quiet_time = 50 * nominal_bit
+
+// A wire that's still low this long after its release is being held there.
+pub const rise_timeout = 24 * nominal_bit
 
 // A sound wire follows its driver within this time.
 pub const max_lag = 10 * microsecond
