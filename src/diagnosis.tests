@@ -85,3 +85,8 @@ test "a slow, garbled reply isn't interrupted and then taken for a short" {
   setup = Setup { defects: [(:light, :rate(-50)), (:light, :garbled)] }
   expect causes_of(setup, 1000) == [:part(:light, :garbled)]
 }
+
+test "a short that delays one rise a little isn't taken for slow edges" {
+  causes = causes_of(Setup { rise: 8_000, short: :chafed(:ground) }, 4000)
+  expect not causes.has(:wire(:slow_edges))
+}

@@ -36,7 +36,8 @@ pub fn Echo.verdict(self) -> Verdict {
   }
 
   // Capacitance delays every rise alike, while a passing short delays only some.
-  if @fastest_rise is some(fastest) and @slowest_rise <= 2 * fastest { :slow } else { :erratic }
+  fastest = @fastest_rise else return :erratic
+  if @slowest_rise - fastest <= fastest / 10 { :slow } else { :erratic }
 }
 
 pub fn Echo.new() -> Echo { Echo { began_high: Wire.is_high() } }
