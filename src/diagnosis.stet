@@ -110,10 +110,14 @@ fn Overview.new(polls: [Poll]) -> Overview {
     is_always_low: polls.all(poll => poll.echo.verdict() is :stuck_low),
     is_always_high: polls.all(poll => poll.echo.verdict() is :stuck_high),
     cut_before: find_cut(polls),
-    overlapping: Part.all.filter(
-      part => polls.any(poll => poll.part == part and poll.reply is :overlapped(_))
-    ),
+    overlapping: Part.all.filter(part => is_mostly_overlapped(part, polls)),
   }
+}
+
+// Two senders are seldom in step, so one stray edge doesn't explain a run of garbled replies.
+fn is_mostly_overlapped(part: Part, polls: [Poll]) -> Bool {
+  overlapped = polls.count(poll => poll.part == part and poll.reply is :overlapped(_))
+  overlapped > polls.count(poll => poll.part == part and poll.reply is :garbled)
 }
 
 // If the last two or more parts on the cable never answer, one cut is likelier than several deaths.

@@ -1,6 +1,7 @@
 import ./bike/bike { Bike, Setup }
 import ./bike/cable { Rail, Short }
 import ./bike/node { Defect }
+import ./decoder { Misfit }
 import ./wire { Wire }
 
 fn findings_of(setup: Setup, rounds: Int = 8) -> List<Finding> {
@@ -89,4 +90,20 @@ test "a slow, garbled reply isn't interrupted and then taken for a short" {
 test "a short that delays one rise a little isn't taken for slow edges" {
   causes = causes_of(Setup { rise: 8_000, short: :chafed(:ground) }, 4000)
   expect not causes.has(:wire(:slow_edges))
+}
+
+test "garbled replies count toward a collision only if more replies were out of step" {
+  clean = with Wire = Bike(Setup {}) { tester.poll(:light) }
+  garbled = Poll { ..clean, reply: :garbled }
+  overlapped = Poll {
+    ..clean,
+    reply: :overlapped(Misfit { position: 1, width: 900, rate: 20_000 }),
+  }
+
+  expect diagnose([overlapped, garbled, overlapped])
+    == [Finding { cause: :part(:light, :collision), cited: [0, 1, 2] }]
+  expect diagnose([garbled, overlapped, garbled]) == [
+    Finding { cause: :part(:light, :garbled), cited: [0, 2] },
+    Finding { cause: :part(:light, :collision), cited: [1] },
+  ]
 }
