@@ -107,3 +107,10 @@ test "each fault is reported as what it is" with scenarios {
     expect headlines(run.stdout) == expected
   })
 }
+
+test "nothing is to be replaced on a suspicion" with scenarios {
+  with_tool(() => {
+    output = run_command("--dead display --rounds 2").stdout
+    expect output.contains("Test again with more --rounds.") and not output.contains("replace")
+  })
+}

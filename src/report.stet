@@ -47,9 +47,15 @@ fn part_summary(part: Part, polls: [Poll]) -> Text {
 }
 
 fn finding_lines(finding: Finding, polls: [Poll]) -> List<Text> {
+  next_step = if is_doubtful(finding) {
+    "That's too few polls to be sure. Test again with more --rounds."
+  } else {
+    advice(finding.cause)
+  }
+
   var output: List<Text> = [
     "{label(finding)}: {headline(finding.cause)}",
-    "  {advice(finding.cause)}",
+    "  {next_step}",
     "  Evidence, from {finding.cited.size.with_noun("poll", "polls")}: {citation(finding.cited)}",
   ]
   for index in finding.cited.first_items(max_quoted_polls) {
@@ -59,9 +65,13 @@ fn finding_lines(finding: Finding, polls: [Poll]) -> List<Text> {
   output
 }
 
+fn is_doubtful(finding: Finding) -> Bool {
+  finding.cause is not :withheld and finding.cited.size < min_firm_polls
+}
+
 fn label(finding: Finding) -> Text {
   if finding.cause is :withheld { return "NOT JUDGED" }
-  if finding.cited.size < min_firm_polls { "SUSPECTED" } else { "FAULT" }
+  if is_doubtful(finding) { "SUSPECTED" } else { "FAULT" }
 }
 
 // The order in which to mend things.
