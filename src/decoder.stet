@@ -5,6 +5,8 @@
 // pulses of one bit each, and from then on it slides along, following the sender's drift.
 must not panic
 
+part exactness
+
 import ./frame { Body }
 import ./timing
 

@@ -60,13 +60,21 @@ pub fn encode_reply(message: Message) -> Body {
   prepend(message.address, prepend(message.serial, prepend(high, prepend(low, checksum))))
 }
 
-// Returns none if a start bit, a stop bit or the checksum is wrong.
-pub fn decode_reply(body: Body) -> Message? {
-  message = Message {
+fn message_in(body: Body) -> Message {
+  Message {
     address: byte_at(body, 0),
     serial: byte_at(body, 1),
     reading: (u16(byte_at(body, 2)) << 8) | u16(byte_at(body, 3)),
   }
+}
 
+// Returns none if a start bit, a stop bit or the checksum is wrong.
+pub fn decode_reply(body: Body) -> Message? {
+  message = message_in(body)
   if encode_reply(message) == body { message } else { none }
+}
+
+pub proof fn reply_reads_back(message: Message) {
+  claim decode_reply(encode_reply(message)) == message
+  prove message_in(encode_reply(message)) == message by bits
 }
