@@ -22,9 +22,9 @@ pub fn play_reply(message: frame.Message, bit_times: [Int; frame_bits], wander: 
   var decoder = Decoder(), width = bit_times[0]
   for position in 1..frame_bits {
     invariant decoder.is_following(wander)
-    invariant is_one_run(body, decoder.position, position)
-    invariant wander.allows(width, position - decoder.position)
     invariant decoder.body == body_so_far(body, position - 1)
+    invariant is_one_run(body, decoder.position, position)       // The decoder is at the last edge.
+    invariant wander.allows(width, position - decoder.position)  // `width` is the time since then.
 
     proof next_bit(body, decoder.position, position)
     if frame.is_high(body, position) != frame.is_high(body, position - 1) {
@@ -64,7 +64,6 @@ fn play_pulse(edit decoder: Decoder, width: Int, run: Run, wander: Wander) {
   claim decoder.body == flipped_from(old decoder.body, decoder.position)
 
   if decoder.position > 0 {
-    proof totals_are_within(decoder.window, wander)
     proof run_is_counted(width, run, decoder.window.widths.sum(), decoder.window.runs.sum(), wander)
   }
 
@@ -89,8 +88,8 @@ proof fn run_is_counted(width: Width, run: Run, time: Int, bits: Int, wander: Wa
   require 1 <= bits <= window_size * frame.longest_run
   require wander.allows(width, run) and wander.allows(time, bits)
   claim bits_in(width, time, bits) == run
-  prove 100 * width * bits <= 105 * run * time by { cases run }
-  prove 100 * run * time <= 105 * width * bits by { cases run }
+  prove 100 * width * bits <= 105 * run * time
+  prove 100 * run * time <= 105 * width * bits
 }
 
 // Every start bit is low, and every stop bit is high, as is the idle wire after them.
