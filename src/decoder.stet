@@ -76,6 +76,7 @@ pub fn Decoder.rate(self) -> Int { @window.rate() }
 // Takes the time from one edge to the next.
 pub fn Decoder.add_pulse(edit self, time: Int) {
   claim never allocates
+  claim never panics
 
   if @misfit is none and not @accept(time) {
     @misfit = Misfit { position: @position, width: time, rate: @rate() }
