@@ -14,3 +14,17 @@
 3. Every diagnosis cites the polls that support it.
 4. A bicycle is never called healthy if a poll went wrong, nor faulty if none did.
 5. Nothing on the wire can crash the decoder or make it use more memory.
+
+## Other rules
+- A finding with fewer than three polls is only SUSPECTED, and its advice is to test again.
+- A short is put down to ground or to the supply only if the wire never moved in the whole run.
+  Any other short "comes and goes".
+- Edges are called slow only if a poll's rises are all late by the same time, within 10%.
+- If the last two or more parts on the cable never answer, the cable is blamed and they aren't.
+- Garbled replies count toward a collision if more of that part's replies were out of step.
+- A reply that wanders by more than 5% is still good if it decodes, and starts and ends at an
+  allowed rate.
+- A short that misses every echo can't be told from a part's bad reply. That happens in a run of a
+  round or two, and hardly ever in eight.
+- If `--rate` or `--drift` names a part twice, the last one counts. A twin has none of its part's
+  faults.
