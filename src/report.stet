@@ -101,17 +101,18 @@ fn headline(cause: Cause) -> Text {
 }
 
 table advice(cause: Cause) -> Str {
-  :wire(:short_to_ground) or :wire(:short_to_supply) => "Look for a pinched cable, then unplug the parts one by one."
-  :wire(:passing_short)  => "Look for chafing where the cable bends or enters the frame."
-  :wire(:slow_edges)     => "Look for water or corrosion in the plugs, or a weak pull-up."
-  :cut_before(:battery)  => "Check the tester's plug, and that the battery is switched on."
-  :cut_before(_)         => "Check the cable and plugs just before that part."
-  :part(:light, :silent) => "It's last on the cable, so check that stretch as well as the light."
-  :part(_, :silent)      => "Check its plug and its power, then replace it."
-  :part(_, :wrong_rate)  => "Its clock isn't holding its calibration. Replace it."
-  :part(_, :collision)   => "Look for a spare or an add-on that was given the same address."
-  :part(_, :garbled)     => "Reload its firmware, or replace it."
-  :withheld              => "No part is blamed. Mend the wire, then test again."
+  :wire(:short_to_ground) => "Look for a pinched cable, then unplug the parts one by one."
+  :wire(:short_to_supply) => "Look for a bent pin in a plug, then unplug the parts one by one."
+  :wire(:passing_short)   => "Look for chafing where the cable bends or enters the frame."
+  :wire(:slow_edges)      => "Look for water or corrosion in the plugs, or a weak pull-up."
+  :cut_before(:battery)   => "Check the tester's plug, and that the battery is switched on."
+  :cut_before(_)          => "Check the cable and plugs just before that part."
+  :part(:light, :silent)  => "It's last on the cable, so check that stretch as well as the light."
+  :part(_, :silent)       => "Check its plug and its power, then replace it."
+  :part(_, :wrong_rate)   => "Its clock isn't holding its calibration. Replace it."
+  :part(_, :collision)    => "Look for a spare or an add-on that was given the same address."
+  :part(_, :garbled)      => "Reload its firmware, or replace it."
+  :withheld               => "No part is blamed. Mend the wire, then test again."
 }
 
 // Names every cited poll. A long, evenly spaced series is written as "#4, #9, ..., #99".
