@@ -22,6 +22,9 @@
 - Edges are called slow only if a poll's rises are all late by the same time, within 10%.
 - If the last two or more parts on the cable never answer, the cable is blamed and they aren't.
 - Garbled replies count toward a collision if more of that part's replies were out of step.
+- Noise on the edges can put a measured rate out by 30 bit/s, and the part gets the benefit of that
+  doubt. So a measured rate is allowed from 17,970 to 22,030 bit/s.
+- A part has 1.2 ms after the request to begin its reply.
 - A reply that wanders by more than 5% is still good if it decodes, and starts and ends at an
   allowed rate.
 - A short that misses every echo can't be told from a part's bad reply. That happens in a run of a

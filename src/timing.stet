@@ -13,7 +13,14 @@ pub const min_rate = 18_000
 pub const max_rate = 22_000
 pub const max_wander_percent = 5
 
-pub fn is_rate_allowed(rate: Int) -> Bool { min_rate <= rate <= max_rate }
+// How far a measured rate can be from the true one. Even on a clean wire an edge may be timed a
+// quarter of a microsecond out, and a rate is taken over as few as eight bits.
+const max_rate_error = 30
+
+// Whether a sender within the tolerance could be measured at this rate.
+pub fn is_rate_allowed(measured: Int) -> Bool {
+  min_rate - max_rate_error <= measured <= max_rate + max_rate_error
+}
 
 // A poll opens with a break, which is longer than any low in a reply, even one at half the rate.
 pub const break_bits = 30
