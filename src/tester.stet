@@ -37,9 +37,9 @@ pub fn poll(part: Part) -> Poll {
   var heard = Echo()
   heard.send_probe(timing.break_bits)
   send_request(edit heard, part)
-  received = listen(heard.fastest_rise else 0)
+  reply = listen(part, heard.fastest_rise else 0)
   heard.send_probe(1)
-  Poll { part, echo: heard, reply: reply_from(part, received) }
+  Poll { part, echo: heard, reply }
 }
 
 fn send_request(edit heard: Echo, part: Part) {
@@ -55,34 +55,64 @@ fn send_request(edit heard: Echo, part: Part) {
   }
 }
 
-// Decodes edges as they come, until the wire goes quiet. It's none if the wire never fell. Rising
-// edges are moved back by the delay that the echo measured.
-fn listen(rise: Int) -> Decoder? {
-  give_up = Wire.now() + max_reply_time
-  var received: Decoder? = none, last_edge = 0
-  while next_reply_edge(received is not none, give_up) is some(heard_at) {
-    is_rising = Wire.is_high()
-    edge = if is_rising { heard_at - rise } else { heard_at }
-    if edit received is some(decoder) {
-      decoder.add_pulse(edge - last_edge)
-    } else if not is_rising {
-      received = Decoder()
-    }
-
-    last_edge = edge
+// Decodes edges as they come, until the wire goes quiet. `rise` is the delay that the echo
+// measured.
+fn listen(part: Part, rise: Size) -> Reply {
+  var listener = Listener(rise, Wire.now(), Wire.is_high())
+  while Wire.next_edge(listener.deadline()) is some(heard_at) {
+    listener.hear_edge(heard_at, Wire.is_high())
   }
 
-  received
+  reply_from(part, listener.received)
 }
 
-// A low wire isn't a quiet one: two senders can keep it low between them for most of a reply.
-fn next_reply_edge(has_begun: Bool, give_up: Int) -> Int? {
-  if not Wire.is_high() { return Wire.next_edge(give_up) }
-  patience = if has_begun { timing.quiet_time } else { timing.reply_timeout }
-  Wire.next_edge(min(Wire.now() + patience, give_up))
+// A reading of the tester's clock, which is good for 146 years.
+type Time = Int where 0 <= it <= 1 << 62
+
+type Listener {
+  rise: Size,
+  began_at: Time,
+  changed_at: Time,  // when the last edge was heard, or else when listening began
+  is_high: Bool,
+  received: Decoder? = none,  // It's none until the wire falls.
+}
+
+fn Listener.new(rise: Size, now: Time, is_high: Bool) -> Listener {
+  Listener { rise, began_at: now, changed_at: now, is_high }
+}
+
+// When to stop waiting for the next edge. A low wire isn't a quiet one: two senders can keep it low
+// between them for most of a reply.
+fn Listener.deadline(self) -> Int {
+  give_up = @began_at + max_reply_time
+  if not @is_high { return give_up }
+  patience = if @received is none { timing.reply_timeout } else { timing.quiet_time }
+  min(@changed_at + patience, give_up)
+}
+
+// When the last edge left its sender.
+fn Listener.sent_at(self) -> Int {
+  if @is_high { @changed_at - @rise } else { @changed_at }
+}
+
+fn Listener.hear_edge(edit self, heard_at: Time, is_high: Bool) {
+  claim never allocates
+  claim never panics
+
+  pulse_start = @sent_at()
+  (@changed_at, @is_high) = (heard_at, is_high)
+  width = @sent_at() - pulse_start
+  if edit @received is some(decoder) {
+    decoder.add_pulse(width)
+  } else if not is_high {
+    @received = Decoder()
+  }
 }
 
 fn reply_from(part: Part, received: Decoder?) -> Reply {
+  claim never allocates
+  claim never panics
+
   decoder = received else return :silence
   if decoder.misfit is some(misfit) {
     // One sender makes an overlong pulse by getting a start or stop bit wrong.
