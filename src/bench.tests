@@ -3,9 +3,8 @@ import random
 import ./bike/cable { Cable }
 import ./frame { Body }
 import ./timing
+import ./transmission { frame_bits }
 import ./wire { Wire }
-
-pub const frame_bits = frame.sync_bits + frame.reply_bits
 
 pub data Script {
   body: Body,

@@ -9,6 +9,7 @@ part exactness
 
 import ./frame { Body }
 import ./timing
+import ./transmission { Transmission, frame_bits, next_change }
 
 const window_size = frame.sync_bits
 

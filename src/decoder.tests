@@ -81,10 +81,3 @@ test "a pulse of no length, or a huge one, doesn't fit" {
   width = each(Int.min_value(), -1, 0, 1, 500_000, Int.max_value())
   expect decoded(List.filled(8, 50_000) + [width]).misfit?.width == width
 }
-
-test "the proof plays a reply just as these tests do" (message: Message, seed: u32) {
-  var rng = random.new(seed), bit_times = [0; frame_bits]
-  for edit time in bit_times { time = rng.between(50_000, 52_500) }
-  expect play_reply(message, bit_times, Wander { shortest: 50_000, longest: 52_500 })
-    == decoded(pulses_of(message, position => bit_times[position]))
-}

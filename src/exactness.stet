@@ -1,95 +1,264 @@
-// The proof that, on a clean wire, any reply within the clock tolerance decodes exactly.
+// The proof that the decoder follows any Transmission, edge by edge, and ends with its message.
 part of decoder
 
-const frame_bits = frame.sync_bits + frame.reply_bits
+// Whether the decoder is in step, having been given each pulse up to this edge.
+pub spec fn Decoder.has_reached(self, sent: Transmission, edge: Int) -> Bool {
+  edge >= 0
+    and @misfit is none
+    and @position == sent.bit_of(edge)
+    and @body == body_so_far(sent.body(), @position)
+    and (edge == 0 or @window.holds(sent, edge))
+    and (edge < frame.sync_bits or (@sync_rate is some(rate) and sent.has_rate(rate)))
+}
 
-// The lengths between which a reply's bits wander. This is the tolerance as README.md states it:
-// 18,000 to 22,000 bit/s, with the longest bit at most 5% longer than the shortest.
-pub data Wander { shortest: Int, longest: Int }
-  where 45_455 <= shortest <= longest <= 55_555 and 100 * longest <= 105 * shortest
+// `add_pulse` in a form that claims can call.
+pub fn Decoder.after_pulse(self, time: Int) -> Decoder {
+  var next = self
+  next.add_pulse(time)
+  next
+}
 
-// Plays a reply to a decoder, as a clean wire would. Each bit lasts for a time of its own.
-pub fn play_reply(message: frame.Message, bit_times: [Int; frame_bits], wander: Wander) -> Decoder {
-  require every time in bit_times { wander.shortest <= time <= wander.longest }
+pub proof fn starts_in_step(sent: Transmission) { claim Decoder().has_reached(sent, 0) }
 
-  claim result.misfit is none and frame.decode_reply(result.body) == message
-  claim result.sync_rate is some(rate) and 18_000 <= rate <= 22_000
-  claim 18_000 <= result.rate() <= 22_000
+pub proof fn stays_in_step(decoder: Decoder, sent: Transmission, edge: Int) {
+  require decoder.has_reached(sent, edge) and sent.has_edge(edge + 1)
 
-  body = frame.encode_reply(message)
-  proof reply_is_framed(message)
-  proof frame.reply_reads_back(message)
-  var decoder = Decoder(), width = bit_times[0]
-  for position in 1..frame_bits {
-    invariant decoder.is_following(wander)
-    invariant decoder.body == body_so_far(body, position - 1)
-    invariant is_one_run(body, decoder.position, position)       // The decoder is at the last edge.
-    invariant wander.allows(width, position - decoder.position)  // `width` is the time since then.
+  spec width = sent.time_of(edge + 1) - sent.time_of(edge)
+  claim 1 <= width <= 1_000_000
+  claim decoder.after_pulse(width).has_reached(sent, edge + 1)
 
-    proof next_bit(body, decoder.position, position)
-    if frame.is_high(body, position) != frame.is_high(body, position - 1) {
-      play_pulse(edit decoder, width, position - decoder.position, wander)
-      width = 0
-    }
-
-    width += bit_times[position]
+  spec run = sent.bit_of(edge + 1) - sent.bit_of(edge)
+  pulse_is_one_run(sent, edge)
+  sync_has_every_edge(sent, edge)
+  sync_has_every_edge(sent, edge + 1)
+  edges_keep_time(sent, edge, edge + 1)
+  if edge > 0 {
+    pulse_is_counted(decoder.window, sent, edge)
+    window_slides(decoder.window, sent, edge, width, run)
   }
 
-  proof rate_is_allowed(decoder.window, wander)
-  decoder
+  spec next = decoder.after_pulse(width)
+  prove next.window.holds(sent, edge + 1)
+  if edge + 1 == frame.sync_bits { rate_is_measured(next.window, sent, edge + 1) }
 }
 
-// Whether a count of bits can take this long.
-spec fn Wander.allows(self, time: Int, bits: Int) -> Bool {
-  bits * @shortest <= time <= bits * @longest
+pub proof fn ends_with_message(decoder: Decoder, sent: Transmission, edge: Int) {
+  require decoder.has_reached(sent, edge) and not sent.has_edge(edge + 1)
+
+  claim decoder.misfit is none and frame.decode_reply(decoder.body) == sent.message
+  claim decoder.sync_rate is some(rate) and sent.has_rate(rate)
+  claim sent.has_rate(decoder.rate())
+
+  pulse_is_one_run(sent, edge)
+  sync_has_every_edge(sent, edge)
+  frame.reply_reads_back(sent.message)
+  rate_is_measured(decoder.window, sent, edge)
 }
 
-spec fn Window.is_within(self, wander: Wander) -> Bool {
-  every slot in 0..window_size { wander.allows(@widths[slot], @runs[slot]) }
+// The window has the eight pulses before an edge. The first pulse stands in for any that are
+// missing.
+spec fn Window.holds(self, sent: Transmission, edge: Int) -> Bool {
+  every age in 0..window_size {
+    @holds_pulse((@oldest + 7 - age) % 8, sent, max(edge - age, 1))
+  }
 }
 
-spec fn Decoder.is_following(self, wander: Wander) -> Bool {
-  @misfit is none
-    and (@position == 0 or @window.is_within(wander))
-    and (@position < frame.sync_bits or (@sync_rate is some(rate) and 18_000 <= rate <= 22_000))
+spec fn Window.holds_pulse(self, slot: Int, sent: Transmission, end: Int) -> Bool {
+  0 <= slot < window_size
+    and @widths[slot] == sent.time_of(end) - sent.time_of(end - 1)
+    and @runs[slot] == sent.bit_of(end) - sent.bit_of(end - 1)
 }
 
-// A pulse within the tolerance is counted as just the bits that it holds.
-fn play_pulse(edit decoder: Decoder, width: Int, run: Run, wander: Wander) {
-  proved require decoder.is_following(wander) and wander.allows(width, run)
-  proved require decoder.position + run < frame_bits
-  proved require decoder.position >= frame.sync_bits or run == 1
+spec fn Window.after_pulse(self, width: Width, run: Run) -> Window {
+  var next = self
+  next.add(width, run)
+  next
+}
 
-  claim decoder.is_following(wander) and decoder.position == old decoder.position + run
-  claim decoder.body == flipped_from(old decoder.body, decoder.position)
+proof fn window_slides(window: Window, sent: Transmission, edge: Int, width: Width, run: Run) {
+  require edge > 0 and window.holds(sent, edge)
+  require width == sent.time_of(edge + 1) - sent.time_of(edge)
+  require run == sent.bit_of(edge + 1) - sent.bit_of(edge)
+  claim window.after_pulse(width, run).holds(sent, edge + 1) by { cases window.oldest }
+}
 
-  if decoder.position > 0 {
-    proof run_is_counted(width, run, decoder.window.widths.sum(), decoder.window.runs.sum(), wander)
+// Whether a count of bits can seem to take this long, from one edge to another.
+spec fn can_take(sent: Transmission, bits: Int, time: Int) -> Bool {
+  bits * sent.shortest - 2 * sent.max_error <= time <= bits * sent.longest + 2 * sent.max_error
+}
+
+pub proof fn bits_keep_time(sent: Transmission, first: Int, last: Int) {
+  require 0 <= first <= last < frame_bits
+  decreases last
+
+  spec time = sent.starts[last] - sent.starts[first]
+  claim (last - first) * sent.shortest <= time <= (last - first) * sent.longest
+  if first < last { bits_keep_time(sent, first, last - 1) }
+}
+
+proof fn edges_keep_time(sent: Transmission, first: Int, last: Int) {
+  require sent.bit_of(first) <= sent.bit_of(last) < frame_bits
+
+  spec bits = sent.bit_of(last) - sent.bit_of(first)
+  claim can_take(sent, bits, sent.time_of(last) - sent.time_of(first))
+  bits_keep_time(sent, sent.bit_of(first), sent.bit_of(last))
+}
+
+// The errors of the edges inside a full window cancel out, which leaves those at its ends.
+proof fn window_keeps_time(window: Window, sent: Transmission, edge: Int) {
+  require edge >= window_size and sent.has_edge(edge) and window.holds(sent, edge)
+  claim can_take(sent, window.runs.sum(), window.widths.sum())
+
+  prove window.widths.sum() == sent.time_of(edge) - sent.time_of(edge - window_size) by {
+    cases window.oldest
   }
 
-  decoder.add_pulse(width)
-  proof rate_is_allowed(decoder.window, wander)
+  prove window.runs.sum() == sent.bit_of(edge) - sent.bit_of(edge - window_size) by {
+    cases window.oldest
+  }
+
+  edges_keep_time(sent, edge - window_size, edge)
 }
 
-proof fn totals_are_within(window: Window, wander: Wander) {
-  require window.is_within(wander)
-  claim wander.allows(window.widths.sum(), window.runs.sum())
+proof fn errors_are_shared(sent: Transmission, bits: Int, time: Int) {
+  require bits >= window_size and can_take(sent, bits, time)
+
+  spec error = sent.error_per_bit()
+  claim bits * (sent.shortest - error) <= time <= bits * (sent.longest + error)
+  prove bits * error >= 8 * error
 }
 
-proof fn rate_is_allowed(window: Window, wander: Wander) {
-  require window.is_within(wander)
-  claim 18_000 <= window.rate() <= 22_000
+proof fn rate_is_measured(window: Window, sent: Transmission, edge: Int) {
+  require edge >= window_size and sent.has_edge(edge) and window.holds(sent, edge)
+  claim sent.has_rate(window.rate())
 
-  totals_are_within(window, wander)
+  window_keeps_time(window, sent, edge)
+  errors_are_shared(sent, window.runs.sum(), window.widths.sum())
+  spec error = sent.error_per_bit()
+  rate_is_between(
+    window.runs.sum(),
+    window.widths.sum(),
+    sent.shortest - error,
+    sent.longest + error,
+  )
 }
 
-// The window's bit is within 5% of the pulse's, so even nine bits are off by less than half of one.
-proof fn run_is_counted(width: Width, run: Run, time: Int, bits: Int, wander: Wander) {
-  require 1 <= bits <= window_size * frame.longest_run
-  require wander.allows(width, run) and wander.allows(time, bits)
+proof fn rate_is_between(bits: Int, time: Int, shortest: Int, longest: Int) {
+  require bits > 0 and shortest > 0 and time > 0 and bits * shortest <= time <= bits * longest
+
+  spec rate = bits * timing.second / time
+  claim rate * shortest <= timing.second < (rate + 1) * longest
+  prove rate * time <= bits * timing.second < (rate + 1) * time
+  prove rate * bits * shortest <= rate * time
+  prove (rate + 1) * time <= (rate + 1) * bits * longest
+}
+
+proof fn pulse_is_counted(window: Window, sent: Transmission, edge: Int) {
+  require edge > 0 and sent.has_edge(edge) and sent.has_edge(edge + 1) and window.holds(sent, edge)
+
+  spec width = sent.time_of(edge + 1) - sent.time_of(edge)
+  spec run = sent.bit_of(edge + 1) - sent.bit_of(edge)
+  claim 1 <= width <= 1_000_000 and bits_in(width, window.widths.sum(), window.runs.sum()) == run
+
+  pulse_is_one_run(sent, edge)
+  edges_keep_time(sent, edge, edge + 1)
+  if edge < window_size {
+    sync_has_every_edge(sent, edge)
+    sync_has_every_edge(sent, edge + 1)
+    sync_window_keeps_time(window, sent, edge)
+    sync_bit_is_counted(sent, width, window.widths.sum())
+  } else {
+    window_keeps_time(window, sent, edge)
+    run_is_counted(sent, width, run, window.widths.sum(), window.runs.sum())
+  }
+}
+
+proof fn sync_window_keeps_time(window: Window, sent: Transmission, edge: Int) {
+  require 0 < edge < window_size and window.holds(sent, edge)
+  claim window.runs.sum() == 8
+  claim 8 * (sent.shortest - 500) <= window.widths.sum() <= 8 * (sent.longest + 500)
+
+  prove every slot in 0..window_size {
+    window.runs[slot] == 1 and sent.shortest - 500 <= window.widths[slot] <= sent.longest + 500
+  } by {
+    spec age = (window.oldest + 7 - slot) % 8
+    spec end = max(edge - age, 1)
+    prove (window.oldest + 7 - age) % 8 == slot
+    prove window.holds_pulse(slot, sent, end)
+    sync_has_every_edge(sent, end - 1)
+    sync_has_every_edge(sent, end)
+    edges_keep_time(sent, end - 1, end)
+  }
+}
+
+proof fn sync_bit_is_counted(sent: Transmission, width: Width, time: Int) {
+  require can_take(sent, 1, width) and 8 * (sent.shortest - 500) <= time <= 8 * (sent.longest + 500)
+  claim bits_in(width, time, 8) == 1
+}
+
+// Wander makes a pulse seem up to 5% too long or too short, and its edges' errors add less than a
+// twentieth of a bit. So even nine bits are off by less than half of one.
+proof fn run_is_counted(sent: Transmission, width: Width, run: Run, time: Int, bits: Int) {
+  require window_size <= bits <= window_size * frame.longest_run
+  require can_take(sent, run, width) and can_take(sent, bits, time)
   claim bits_in(width, time, bits) == run
-  prove 100 * width * bits <= 105 * run * time
-  prove 100 * run * time <= 105 * width * bits
+
+  prove width * bits <= (run * sent.longest + 500) * bits
+  prove width * bits >= (run * sent.shortest - 500) * bits
+  prove 100 * sent.longest * bits <= 105 * sent.shortest * bits
+  prove sent.shortest * bits >= 25_000 * bits
+  prove 200 * (width * bits - run * time).abs() <= (10 * run + 9) * time by { cases run }
+  prove 2 * (width * bits - run * time).abs() < time by { cases run }
+  prove (2 * width * bits + time) / (2 * time) == run
+}
+
+proof fn sync_has_every_edge(sent: Transmission, edge: Int) {
+  require edge >= 0
+  decreases edge
+  claim if edge <= frame.sync_bits { sent.bit_of(edge) == edge } else { sent.bit_of(edge) > 8 }
+
+  reply_is_framed(sent.message)
+  if edge > 0 { sync_has_every_edge(sent, edge - 1) }
+}
+
+// The bits between two edges, or after the last, are one pulse.
+pub proof fn pulse_is_one_run(sent: Transmission, edge: Int) {
+  require edge >= 0 and sent.has_edge(edge)
+
+  spec body = sent.body()
+  spec start = sent.bit_of(edge)
+  spec end = sent.bit_of(edge + 1)
+  claim start < end <= start + frame.longest_run
+  claim if sent.has_edge(edge + 1) {
+    body_so_far(body, end) == flipped_from(body_so_far(body, start), end)
+      and sent.is_rising(edge + 1) != sent.is_rising(edge)
+  } else {
+    body_so_far(body, start) == body
+  }
+
+  reply_is_framed(sent.message)
+  run_reaches_change(body, start, start)
+}
+
+proof fn run_reaches_change(body: Body, start: Int, bit: Int) {
+  require is_framed(body) and is_one_run(body, start, bit + 1)
+  decreases frame_bits - bit
+
+  spec end = next_change(body, bit)
+  claim is_one_run(body, start, end)
+  claim if end < frame_bits {
+    body_so_far(body, end) == flipped_from(body_so_far(body, bit), end)
+      and frame.is_high(body, end) != frame.is_high(body, bit)
+  } else {
+    body_so_far(body, frame_bits - 1) == body_so_far(body, bit)
+  }
+
+  if bit + 1 < frame_bits {
+    next_bit(body, start, bit + 1)
+    if frame.is_high(body, bit + 1) == frame.is_high(body, bit) {
+      run_reaches_change(body, start, bit + 1)
+    }
+  }
 }
 
 // Every start bit is low, and every stop bit is high, as is the idle wire after them.

@@ -1,9 +1,13 @@
 // Polls the parts, and records what came back. It knows the bicycle only through the Wire.
+
+part reception
+
 import ./decoder { Decoder, Misfit }
 import ./echo { Echo }
 import ./frame { Message }
 import ./parts { Part }
 import ./timing
+import ./transmission { Transmission, frame_bits }
 import ./wire { Wire }
 
 // A reply that decoded, with its sender's rate at its start and at its end.
@@ -34,6 +38,11 @@ pub fn survey(rounds: Int) -> List<Poll> {
 // The echo covers both sides of the reply, so a wire that fails after the request isn't taken for
 // a silent part.
 pub fn poll(part: Part) -> Poll {
+  // The reply that's recorded is the one that was heard for this part, and a probe follows it.
+  claim result.part == part and listen.calls.size == 1
+  claim any listen(asked, _) returned reply { asked == part and reply == result.reply }
+  claim after listen returned _ { Echo.send_probe called }
+
   var heard = Echo()
   heard.send_probe(timing.break_bits)
   send_request(edit heard, part)
@@ -58,12 +67,69 @@ fn send_request(edit heard: Echo, part: Part) {
 // Decodes edges as they come, until the wire goes quiet. `rise` is the delay that the echo
 // measured.
 fn listen(part: Part, rise: Size) -> Reply {
-  var listener = Listener(rise, Wire.now(), Wire.is_high())
-  while Wire.next_edge(listener.deadline()) is some(heard_at) {
-    listener.hear_edge(heard_at, Wire.is_high())
+  // On a clean wire, any reply from half to double the rate is read exactly. It's good if it's
+  // within the clock tolerance, and has a wrong rate if it's clearly beyond it.
+  claim every sent: Transmission {
+    if rise <= 10_000 and sent.message.address == part.address and wire_carries(sent, rise) {
+      is_read_as(sent, result)
+    }
   }
 
+  // It leaves the wire alone, and asks just the questions that `wire_carries` answers.
+  claim Wire.pull_low never called and Wire.release never called
+  claim Wire.now.calls.size == 1 and Wire.is_high.calls.size == Wire.next_edge.calls.size
+
+  var listener = Listener(rise, Wire.now(), Wire.is_high())
+  while Wire.next_edge(listener.deadline()) is some(heard_at) {
+    invariant listener.rise == rise
+    invariant Wire.now.calls.size == 1 and Wire.now.calls[0].result == listener.began_at
+    invariant Wire.is_high.calls.size == Wire.next_edge.calls.size + 1
+    invariant every sent: Transmission {
+      if rise <= 10_000 and wire_carries(sent, rise) {
+        listener.has_heard(sent, Wire.next_edge.calls.size)
+      }
+    }
+
+    spec earlier = listener
+    listener.hear_edge(heard_at, Wire.is_high())
+    proof edge_is_heard(earlier, Wire.next_edge.calls.size - 1, heard_at, listener.is_high)
+  }
+
+  proof all_is_read(listener, part, Wire.next_edge.calls.size - 1)
   reply_from(part, listener.received)
+}
+
+// Whether the wire has carried one reply and nothing else, going by all that it has told the
+// tester.
+spec fn wire_carries(sent: Transmission, rise: Int) -> Bool {
+  // The reply begins within 1.2 ms.
+  (every Wire.now() returned now { now <= sent.arrival_of(0, rise) <= now + 1_200_000 })
+    // The wire is high at first, and then follows the reply.
+    and (every edges, call in Wire.is_high.calls {
+      call.result == (edges == 0 or sent.is_rising(edges - 1))
+    })
+    // Each edge arrives in its turn, unless the tester stops waiting first.
+    and every edge, call in Wire.next_edge.calls {
+      if sent.has_edge(edge) and sent.arrival_of(edge, rise) <= call.args.deadline {
+        call.result is some(some(time)) and time == sent.arrival_of(edge, rise)
+      } else {
+        call.result is some(none)
+      }
+    }
+}
+
+spec fn is_read_as(sent: Transmission, reply: Reply) -> Bool {
+  match reply {
+    :good(answer) => is_exact(sent, answer) and not sent.is_beyond_tolerance()
+    :wrong_rate(answer) => is_exact(sent, answer) and not sent.is_within_tolerance()
+    :overlapped(_) | :garbled | :silence => false
+  }
+}
+
+spec fn is_exact(sent: Transmission, answer: Answer) -> Bool {
+  answer.message == sent.message
+    and sent.has_rate(answer.first_rate)
+    and sent.has_rate(answer.last_rate)
 }
 
 // A reading of the tester's clock, which is good for 146 years.

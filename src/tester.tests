@@ -1,5 +1,5 @@
 import random
-import ./bench { Bench, Script, frame_bits }
+import ./bench { Bench, Script }
 import ./bike/bike { Bike, Setup }
 import ./bike/cable { Rail }
 import ./bike/node { Defect }
@@ -96,6 +96,32 @@ test "any reply within the tolerance is good, through a whole poll" (
   message = Message { address: part.address, serial, reading }
   script = Script { body: frame.encode_reply(message), bit_times, delay, rise, seed }
   expect_good(part, message, script)
+}
+
+test "a sound cable is as clean as the proof of `listen` takes it to be" (
+  message: Message,
+  rise: SoundRise,
+  seed: Int,
+) {
+  script = Script { body: frame.encode_reply(message), bit_times: bench.steady(20_000), rise, seed }
+  with Wire = Bench(script) {
+    var heard = Echo()
+    heard.send_probe(timing.break_bits)
+    send_request(edit heard, :display)
+    measured = heard.fastest_rise else panic("the wire rose")
+    expect measured <= 10_000 and Wire.is_high()
+
+    start = Wire.now() + script.delay
+    for bit in 0..frame_bits {
+      is_high = frame.is_high(script.body, bit)
+      if is_high == Wire.is_high() { continue }
+      due = start + 50_000 * bit + if is_high { measured } else { 0 }
+      expect Wire.next_edge(timing.second) is some(time) and (time - due).abs() <= 250
+      expect Wire.is_high() == is_high
+    }
+
+    expect Wire.next_edge(timing.second) is none
+  }
 }
 
 test "a reply just outside the tolerance is read, and its rate is wrong" {
