@@ -37,19 +37,70 @@ spec fn supports(poll: Poll, cause: Cause) -> Bool {
 // What a cause needs of the run as a whole.
 spec fn fits_run(cause: Cause, polls: [Poll]) -> Bool {
   match cause {
-    :wire(:short_to_ground | :short_to_supply) => every poll in polls { poll.echo.edges_heard == 0 }
-    :cut_before(first) => every poll in polls {
-      poll.echo.verdict() is :good and (Int(poll.part) < Int(first) or poll.reply is :silence)
+    :wire(:short_to_ground) => never_moved(polls, false)
+    :wire(:short_to_supply) => never_moved(polls, true)
+    :wire(:passing_short) => not never_moved(polls, false) and not never_moved(polls, true)
+    :wire(:slow_edges) => true
+    :cut_before(first) => has_good_echoes(polls) and is_cut_before(first, polls)
+    :withheld => not has_good_echoes(polls)
+    :part(part, fault) => has_good_echoes(polls) and match fault {
+      // A cut wouldn't explain it.
+      :silent => not is_silent_from(min(Int(part), Int(Part.display)), polls)
+      :collision => any poll in polls { poll.part == part and poll.reply is :overlapped(_) }
+      :wrong_rate | :garbled => true
     }
-    :part(part, :collision) => any poll in polls {
-      poll.part == part and poll.reply is :overlapped(_)
-    }
-    :withheld => any poll in polls { poll.echo.verdict() is not :good }
-    :wire(_) | :part(_, _) => true
   }
 }
 
-spec fn went_well(poll: Poll) -> Bool { poll.echo.verdict() is :good and poll.reply is :good(_) }
+spec fn has_good_echoes(polls: [Poll]) -> Bool {
+  every poll in polls { poll.echo.verdict() is :good }
+}
+
+spec fn never_moved(polls: [Poll], is_high: Bool) -> Bool {
+  every poll in polls {
+    poll.echo.edges_heard == 0 and poll.echo.began_high == is_high
+  }
+}
+
+// Two or more parts lie beyond a cut and never answer, and the part before it does.
+spec fn is_cut_before(first: Part, polls: [Poll]) -> Bool {
+  first is not :light
+    and is_silent_from(Int(first), polls)
+    and (first is :battery or not is_silent_from(Int(first) - 1, polls))
+}
+
+// Whether a finding has to cite a poll. A garbled reply supports two causes, and counts toward a
+// collision only if more of that part's replies were out of step.
+spec fn counts_toward(poll: Poll, cause: Cause, polls: [Poll]) -> Bool {
+  supports(poll, cause)
+    and if cause is :part(part, fault) and poll.reply is :garbled {
+      (fault is :collision) == is_mostly_out_of_step(part, polls)
+    } else {
+      true
+    }
+}
+
+// Whether a finding's citations are right, for the polls before `end`.
+spec fn cites_exactly(finding: Finding, polls: [Poll], end: Int) -> Bool {
+  (every at in 1..finding.cited.size { finding.cited[at - 1] < finding.cited[at] })
+    and (every index in finding.cited { 0 <= index < end })
+    and every index, poll in polls {
+      index >= end or finding.cited.has(index) == counts_toward(poll, finding.cause, polls)
+    }
+}
+
+spec fn is_mostly_out_of_step(part: Part, polls: [Poll]) -> Bool {
+  polls.count(poll => poll.part == part and poll.reply is :overlapped(_))
+    > polls.count(poll => poll.part == part and poll.reply is :garbled)
+}
+
+spec fn is_silent_from(position: Int, polls: [Poll]) -> Bool {
+  every poll in polls { Int(poll.part) < position or poll.reply is :silence }
+}
+
+pub spec fn went_well(poll: Poll) -> Bool {
+  poll.echo.verdict() is :good and poll.reply is :good(_)
+}
 
 // Findings come in the order of their first polls. A healthy bicycle has none.
 pub fn diagnose(polls: [Poll]) -> List<Finding> {
@@ -64,6 +115,18 @@ pub fn diagnose(polls: [Poll]) -> List<Finding> {
   claim every finding in result {
     finding.cited.size > 0 and every index in finding.cited {
       0 <= index < polls.size and supports(polls[index], finding.cause)
+    }
+  }
+
+  // A finding cites all the polls that count toward it and no others, in order and once each. So
+  // their number, which tells a fault from a suspicion, is neither padded nor cut short.
+  claim every finding in result { cites_exactly(finding, polls, polls.size) }
+
+  // No cause is split into two findings, and no poll is cited by two.
+  claim every later in 0..result.size {
+    every earlier in 0..later {
+      result[earlier].cause != result[later].cause
+        and every index in result[earlier].cited { not result[later].cited.has(index) }
     }
   }
 
@@ -82,14 +145,47 @@ pub fn diagnose(polls: [Poll]) -> List<Finding> {
   var findings = List<Finding>()
   for index, poll in polls {
     invariant every finding in findings { fits_run(finding.cause, polls) }
+    invariant every finding in findings { finding.cited.size > 0 }
+    invariant every earlier in 0..index {
+      went_well(polls[earlier]) or any finding in findings { finding.cited.has(earlier) }
+    }
+
+    invariant every finding in findings { cites_exactly(finding, polls, index) }
+    invariant every later in 0..findings.size {
+      every earlier in 0..later { findings[earlier].cause != findings[later].cause }
+    }
 
     cause = overview.explain(poll) else continue
-    prove fits_run(cause, polls) by { cases cause }
+    proof cause_is_right(overview, polls, index)
+    prove every finding in findings {
+      counts_toward(poll, finding.cause, polls) == (finding.cause == cause)
+    } by {
+      cause_is_unique(polls, poll, cause, finding.cause)
+    }
+
+    prove every earlier in 0..index {
+      if counts_toward(polls[earlier], cause, polls) {
+        any finding in findings { finding.cause == cause }
+      }
+    } by {
+      if findings.first_where(finding => finding.cited.has(earlier)) is some(citing) {
+        cause_is_unique(polls, polls[earlier], cause, citing.cause)
+      }
+    }
+
     if findings.find_where(finding => finding.cause == cause) is some(known) {
       findings[known].cited.push(index)
     } else {
       findings.push(Finding { cause, cited: [index] })
     }
+  }
+
+  prove every later in 0..findings.size {
+    every earlier in 0..later {
+      every index in findings[earlier].cited { not findings[later].cited.has(index) }
+    }
+  } by {
+    cause_is_unique(polls, polls[index], findings[earlier].cause, findings[later].cause)
   }
 
   findings
@@ -122,12 +218,14 @@ fn is_mostly_overlapped(part: Part, polls: [Poll]) -> Bool {
 
 // If the last two or more parts on the cable never answer, one cut is likelier than several deaths.
 fn find_cut(polls: [Poll]) -> Part? {
-  claim if result is some(first) {
-    every poll in polls { Int(poll.part) < Int(first) or poll.reply is :silence }
-  }
+  claim (result is not none) == is_silent_from(Int(Part.display), polls)
+  claim if result is some(first) { is_cut_before(first, polls) }
 
   var reached = 0
-  for poll in polls {
+  for index, poll in polls {
+    invariant 0 <= reached <= 5 and is_silent_from(reached, polls[..index])
+    invariant reached == 0 or not is_silent_from(reached - 1, polls[..index])
+
     if poll.reply is not :silence { reached = max(reached, Int(poll.part) + 1) }
   }
 
@@ -161,4 +259,20 @@ fn Overview.explain_reply(self, poll: Poll) -> Cause? {
   }
 
   :part(poll.part, fault)
+}
+
+proof fn cause_is_right(overview: Overview, polls: [Poll], index: Int) {
+  require 0 <= index < polls.size and overview == Overview(polls)
+  claim if overview.explain(polls[index]) is some(cause) {
+    fits_run(cause, polls) and counts_toward(polls[index], cause, polls)
+  }
+}
+
+proof fn cause_is_unique(polls: [Poll], poll: Poll, one: Cause, other: Cause) {
+  require fits_run(one, polls) and fits_run(other, polls)
+  claim if counts_toward(poll, one, polls) and counts_toward(poll, other, polls) {
+    one == other
+  } by {
+    cases one, other
+  }
 }
