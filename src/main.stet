@@ -1,5 +1,6 @@
 // bikebus: tests the single-wire bus of a simulated electric bicycle.
 import cli
+import io
 import ./bike/bike { Bike }
 import ./diagnosis
 import ./evidence
@@ -9,6 +10,22 @@ import ./tester
 import ./wire { Wire }
 
 fn main() -> u8 {
+  // A run exits with 0 if every poll went well, and otherwise with 1.
+  claim tester.survey.calls.size <= 1
+  claim every tester.survey(_) returned polls {
+    result == if every poll in polls { diagnosis.went_well(poll) } { 0 } else { 1 }
+  }
+
+  // It prints the report on those polls.
+  claim after tester.survey(_) returned polls {
+    print_lines(report.lines(polls, diagnosis.diagnose(polls))) called
+  }
+
+  claim print_lines.calls.size <= 1
+
+  // Only --help or a wrong command line ends it without a run.
+  claim tester.survey called or cli.read<Options> failed _
+
   chosen = cli.read<Options>("bikebus") catch e { return cli.report(e) }
   polls = with Wire = Bike(chosen.setup()) { tester.survey(chosen.rounds) }
   if chosen.log {
@@ -17,6 +34,12 @@ fn main() -> u8 {
   }
 
   findings = diagnosis.diagnose(polls)
-  for line in report.lines(polls, findings) { Console.print(line) }
+  print_lines(report.lines(polls, findings))
   if findings.is_empty() { 0 } else { 1 }
+}
+
+fn print_lines(lines: [Text]) {
+  claim io.printed() == lines.flat_map(line => "{line}\n".bytes)
+
+  for line in lines { Console.print(line) }
 }

@@ -12,22 +12,39 @@ const max_quoted_polls = 3
 const max_listed_series = 8
 
 pub fn lines(polls: [Poll], findings: [Finding]) -> List<Text> {
-  good_echoes = polls.count(poll => poll.echo.verdict() is :good)
-  var output: List<Text> = ["wire     {good_echoes} of {polls.size} echoes good"]
-  for part in Part.all { output.push(part_summary(part, polls)) }
+  // A line starts with HEALTHY exactly when there are no findings.
+  claim says_healthy(result) == findings.is_empty()
+
+  // After the summary comes a paragraph for each finding, and nothing else.
+  spec ordered = findings.sorted_by(finding => urgency(finding.cause))
+  claim findings.is_empty()
+    or (result.size >= 6 and result[6..] == ordered.flat_map(finding => paragraph(finding, polls)))
+
+  var output = summary(polls)
   if findings.is_empty() {
     output.append(["", "HEALTHY: every echo and every reply was good."])
   }
 
-  for finding in findings.sorted_by(finding => urgency(finding.cause)) {
-    output.push("")
-    output.append(finding_lines(finding, polls))
-  }
+  by_urgency = findings.sorted_by(finding => urgency(finding.cause))
+  output + by_urgency.flat_map(finding => paragraph(finding, polls))
+}
 
+spec fn says_healthy(output: [Text]) -> Bool {
+  any line in output { line.starts_with("HEALTHY") }
+}
+
+fn summary(polls: [Poll]) -> List<Text> {
+  claim result.size == 6 and not says_healthy(result)
+
+  good_echoes = polls.count(poll => poll.echo.verdict() is :good)
+  var output: List<Text> = ["wire     {good_echoes} of {polls.size} echoes good"]
+  for part in Part.all { output.push(part_summary(part, polls)) }
   output
 }
 
 fn part_summary(part: Part, polls: [Poll]) -> Text {
+  claim not result.starts_with("HEALTHY")
+
   var asked = 0, good = 0, rates = List<Int>()
   for poll in polls {
     if poll.part != part { continue }
@@ -46,7 +63,27 @@ fn part_summary(part: Part, polls: [Poll]) -> Text {
   line
 }
 
-fn finding_lines(finding: Finding, polls: [Poll]) -> List<Text> {
+fn paragraph(finding: Finding, polls: [Poll]) -> List<Text> {
+  spec count = finding.cited.size
+  claim result.size == 4 + min(count, 3) and not says_healthy(result)
+
+  // It takes three polls to make a fault.
+  claim result[1]
+    == if finding.cause is :withheld {
+      "NOT JUDGED: {headline(finding.cause)}"
+    } else if count >= 3 {
+      "FAULT: {headline(finding.cause)}"
+    } else {
+      "SUSPECTED: {headline(finding.cause)}"
+    }
+
+  // It counts and names the finding's own polls, and quotes the first three.
+  claim result[3]
+    == "  Evidence, from {finding.cited.size.with_noun("poll", "polls")}: {citation(finding.cited)}"
+  claim every at in 0..min(count, 3) {
+    result[4 + at] == "    {evidence.poll_line(finding.cited[at], polls[finding.cited[at]])}"
+  }
+
   next_step = if is_doubtful(finding) {
     "That's too few polls to be sure. Test again with more --rounds."
   } else {
@@ -54,6 +91,7 @@ fn finding_lines(finding: Finding, polls: [Poll]) -> List<Text> {
   }
 
   var output: List<Text> = [
+    "",
     "{label(finding)}: {headline(finding.cause)}",
     "  {next_step}",
     "  Evidence, from {finding.cited.size.with_noun("poll", "polls")}: {citation(finding.cited)}",

@@ -27,8 +27,15 @@ const max_reply_time = 200 * timing.nominal_bit
 
 // Polls every part in turn, `rounds` times over.
 pub fn survey(rounds: Int) -> List<Poll> {
+  // No part is passed over, and there's a result for each poll.
+  claim result.size == 5 * max(rounds, 0) and poll.calls.size == result.size
+  claim every index, polled in result { Int(polled.part) == index % 5 }
+
   var polls = List<Poll>()
-  for _ in 0..rounds {
+  for round in 0..rounds {
+    invariant polls.size == 5 * round and poll.calls.size == polls.size
+    invariant every index, polled in polls { Int(polled.part) == index % 5 }
+
     for part in Part.all { polls.push(poll(part)) }
   }
 
