@@ -1,5 +1,9 @@
 // These tests run the real main on a simulated machine.
 import server/scenarios { CommandResult, run_command }
+import ./bike/cable { Rail }
+import ./bike/node { DriftPercent, RatePercent }
+import ./parts { Part }
+import ./reader
 
 fn with_tool(scene: fn()) { scenarios.run(main, autostart: false, scene) }
 
@@ -112,5 +116,56 @@ test "nothing is to be replaced on a suspicion" with scenarios {
   with_tool(() => {
     output = run_command("--dead display --rounds 2").stdout
     expect output.contains("Test again with more --rounds.") and not output.contains("replace")
+  })
+}
+
+type Micros = Int where 1 <= it <= 1000
+type FewRounds = Int where 1 <= it <= 12
+
+type CableFault = short(Rail) | chafe(Rail) | rise(Micros) | cut(Part)
+type NodeFault = dead | flaky | garble | twin | rate(RatePercent) | drift(DriftPercent)
+type NodeFaults = List<(Part, NodeFault)> where it.size <= 6
+
+fn cable_option(fault: CableFault) -> Text {
+  match fault {
+    :short(rail) => "--short {rail.name}"
+    :chafe(rail) => "--chafe {rail.name}"
+    :rise(micros) => "--rise {micros}"
+    :cut(part) => "--cut {part.name}"
+  }
+}
+
+fn node_option(part: Part, fault: NodeFault) -> Text {
+  match fault {
+    :dead => "--dead {part.name}"
+    :flaky => "--flaky {part.name}"
+    :garble => "--garble {part.name}"
+    :twin => "--twin {part.name}"
+    :rate(percent) => "--rate {part.name}={percent}"
+    :drift(percent) => "--drift {part.name}={percent}"
+  }
+}
+
+test "whatever is wrong, the report and the exit code agree with the log" (
+  seed: u32,
+  rounds: FewRounds,
+  cable_fault: CableFault?,
+  node_faults: NodeFaults,
+) with scenarios {
+  var arguments = "--log --seed {seed} --rounds {rounds}"
+  if cable_fault is some(fault) { arguments.add(" {cable_option(fault)}") }
+  for (part, fault) in node_faults { arguments.add(" {node_option(part, fault)}") }
+  with_tool(() => {
+    run = run_command(arguments)
+    reader.expect_report_fits_log(run.stdout, run.exit_code)
+  })
+}
+
+test "a report with many findings has them all" with scenarios {
+  faults = "--drift battery=-20 --flaky battery --rate motor=+20 --twin pedals --dead display --garble light"
+  arguments = "--log --rounds {each(1, 2, 3, 20)} {faults} {each("", "--chafe ground", "--chafe supply --rise 12")}"
+  with_tool(() => {
+    run = run_command(arguments)
+    reader.expect_report_fits_log(run.stdout, run.exit_code)
   })
 }

@@ -1,26 +1,8 @@
+import ./reader { indexes_in }
+
 expect citation([3]) == "#4"
 expect citation([0, 1, 2, 3, 4, 5, 6, 7]) == "#1, #2, #3, #4, #5, #6, #7, #8"
 expect citation([0, 3, 8, 13, 18, 23, 28, 33, 38, 43, 44]) == "#1, #4, #9, ..., #44, #45"
-
-// Reads a citation as a person would.
-fn indexes_in(text: Str) -> List<Int> {
-  var indexes = List<Int>(), step: Int? = none
-  for word in text.split_text(", ") {
-    if word == "..." {
-      step = indexes[indexes.size - 1] - indexes[indexes.size - 2]
-      continue
-    }
-
-    number = word[1..].to_int() else panic("{word} isn't a poll's name")
-    if step.take() is some(gap) {
-      while indexes.last() is some(last) and last + gap < number - 1 { indexes.push(last + gap) }
-    }
-
-    indexes.push(number - 1)
-  }
-
-  indexes
-}
 
 type Small = Int where 1 <= it <= 12
 
