@@ -26,6 +26,19 @@ pub fn Echo.verdict(self) -> Verdict {
       and @upsets == 0
       and @slowest_rise <= 10_000)
 
+  // A wire is stuck exactly when it never moved.
+  claim (result is :stuck_low) == (@edges_heard == 0 and not @began_high)
+  claim (result is :stuck_high) == (@edges_heard == 0 and @began_high)
+
+  // Edges are slow exactly when the rises are late by the same time, within 10%, with no upsets.
+  claim (result is :slow)
+    == (@began_high
+      and @edges_heard > 0
+      and @upsets == 0
+      and @slowest_rise > 10_000
+      and @fastest_rise is some(quickest)
+      and 10 * @slowest_rise <= 11 * quickest)
+
   if @edges_heard == 0 {
     return if @began_high { :stuck_high } else { :stuck_low }
   }

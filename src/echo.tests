@@ -1,5 +1,7 @@
 import ./bike/bike { Bike, Setup }
 import ./bike/cable { Rail }
+import ./parts { Part }
+import ./tester { Poll }
 
 fn echo_of(setup: Setup) -> Echo {
   with Wire = Bike(setup) {
@@ -40,4 +42,78 @@ test "a passing short is never taken for slow edges" {
   }
 
   expect erratic > 100
+}
+
+// The tester's edges count from 0, so the even ones fall.
+type Mishap =
+  | late(edge: Int, lag: Int)
+  | lost(edge: Int)  // The edge doesn't come back, so the next one has nothing to undo.
+  | blip(at: Int)    // The wire flips for half a microsecond.
+
+// A wire with no parts on it, which echoes the tester but for one mishap.
+type Loopback {
+  mishap: Mishap?,
+  flips: List<Int>,
+  time: Int = 0,
+  edges_sent: Int = 0,
+  level: Bool = true,
+}
+
+fn Loopback.new(mishap: Mishap?) -> Loopback {
+  Loopback { mishap, flips: if mishap is some(:blip(at)) { [at, at + 500] } else { [] } }
+}
+
+fn Loopback.echo(edit self) {
+  edge = @edges_sent
+  @edges_sent += 1
+  match @mishap {
+    some(:lost(first)) if edge == first or edge == first + 1 => {}
+    some(:late(chosen, lag)) if edge == chosen => @flips.push(@time + lag)
+    else => @flips.push(@time + 1_000)
+  }
+
+  @flips.sort()
+}
+
+Loopback is Wire {
+  fn now(self) -> Int { @time }
+  fn is_high(self) -> Bool { @level }
+  fn pull_low(edit self) { @echo() }
+  fn release(edit self) { @echo() }
+
+  fn next_edge(edit self, deadline: Int) -> Int? {
+    @time = min(@flips.first() else deadline, deadline)
+    if @flips.first() != @time { return none }
+    @level = not @level
+    @flips.remove(0)
+  }
+}
+
+fn poll_with(part: Part, mishap: Mishap?) -> Poll {
+  with Wire = Loopback(mishap) { tester.poll(part) }
+}
+
+test "one late or lost edge spoils a poll's echo, wherever it comes" {
+  part = each(Part.all)
+  clean = poll_with(part, none).echo
+  expect clean.verdict() == :good and clean.edges_sent >= 16
+  for edge in 0..clean.edges_sent {
+    expect poll_with(part, :late(edge, 10_000)).echo.verdict() == :good
+    expect poll_with(part, :late(edge, 10_001)).echo.verdict() == :erratic
+    expect poll_with(part, :lost(edge)).echo.verdict() == :erratic
+  }
+}
+
+test "a blip at any moment of a poll spoils its echo, or else is heard as a bad reply" {
+  (clean, end) = with Wire = Loopback(none) { (tester.poll(:display), Wire.now()) }
+  expect clean.reply == :silence
+  for at in 100..end - 500 by 900 {
+    polled = poll_with(:display, :blip(at))
+    if polled.reply is :silence {
+      expect polled.echo.verdict() == :erratic and polled.echo.upsets > 0
+      expect polled.echo.edges_heard > clean.echo.edges_heard
+    } else {
+      expect polled.echo.verdict() == :good and polled.reply is :garbled | :overlapped(_)
+    }
+  }
 }
