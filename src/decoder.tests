@@ -68,6 +68,16 @@ test "a pulse that's between two counts of bits is kept as evidence" {
   expect decoded(pulses).misfit == Misfit { position: 17, width: 70_000, rate: 20_000 }
 }
 
+test "one bit may be 15% out, and no more" {
+  (width, fits) = each((42_499, false), (42_500, true), (57_500, true), (57_501, false))
+  expect (decoded(List.filled(8, 50_000) + [width]).misfit is none) == fits
+}
+
+test "a pulse is overlong once it's nearer ten bits than nine" {
+  expect not Misfit { position: 8, width: 474_000, rate: 20_000 }.is_overlong()
+  expect Misfit { position: 8, width: 476_000, rate: 20_000 }.is_overlong()
+}
+
 test "an uneven sync pattern gives no rate" {
   decoder = decoded([50_000, 50_000, 100_000, 50_000, 50_000, 50_000, 50_000, 50_000])
   expect decoder.misfit?.position == 2 and decoder.sync_rate is none

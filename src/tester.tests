@@ -136,6 +136,16 @@ test "a reply just outside the tolerance is read, and its rate is wrong" {
   }
 }
 
+test "a rate that starts wrong and drifts in is still wrong" {
+  message = filled_with(0x55)
+  var bit_times = [0; frame_bits]
+  for at in 0..frame_bits { bit_times[at] = 58_000 - 100 * at }
+  expect poll_on_bench(:display, Script { body: frame.encode_reply(message), bit_times }).reply
+      is :wrong_rate(answer)
+    and answer.first_rate < 17_500
+    and answer.last_rate > 19_000
+}
+
 test "a part has 1.2 ms to begin its reply" {
   message = filled_with(0)
   script = Script { body: frame.encode_reply(message), bit_times: bench.steady(20_000) }
