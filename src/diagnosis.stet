@@ -185,6 +185,7 @@ pub fn diagnose(polls: [Poll]) -> List<Finding> {
       every index in findings[earlier].cited { not findings[later].cited.has(index) }
     }
   } by {
+    // A poll that two findings cited would count toward two causes.
     cause_is_unique(polls, polls[index], findings[earlier].cause, findings[later].cause)
   }
 
@@ -224,7 +225,6 @@ fn find_cut(polls: [Poll]) -> Part? {
   var reached = 0
   for index, poll in polls {
     invariant 0 <= reached <= 5 and is_silent_from(reached, polls[..index])
-    invariant reached == 0 or not is_silent_from(reached - 1, polls[..index])
 
     if poll.reply is not :silence { reached = max(reached, Int(poll.part) + 1) }
   }
@@ -270,9 +270,5 @@ proof fn cause_is_right(overview: Overview, polls: [Poll], index: Int) {
 
 proof fn cause_is_unique(polls: [Poll], poll: Poll, one: Cause, other: Cause) {
   require fits_run(one, polls) and fits_run(other, polls)
-  claim if counts_toward(poll, one, polls) and counts_toward(poll, other, polls) {
-    one == other
-  } by {
-    cases one, other
-  }
+  claim if counts_toward(poll, one, polls) and counts_toward(poll, other, polls) { one == other }
 }

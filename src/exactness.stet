@@ -18,8 +18,6 @@ pub fn Decoder.after_pulse(self, time: Int) -> Decoder {
   next
 }
 
-pub proof fn starts_in_step(sent: Transmission) { claim Decoder().has_reached(sent, 0) }
-
 pub proof fn stays_in_step(decoder: Decoder, sent: Transmission, edge: Int) {
   require decoder.has_reached(sent, edge) and sent.has_edge(edge + 1)
 
@@ -79,7 +77,7 @@ proof fn window_slides(window: Window, sent: Transmission, edge: Int, width: Wid
   require edge > 0 and window.holds(sent, edge)
   require width == sent.time_of(edge + 1) - sent.time_of(edge)
   require run == sent.bit_of(edge + 1) - sent.bit_of(edge)
-  claim window.after_pulse(width, run).holds(sent, edge + 1) by { cases window.oldest }
+  claim window.after_pulse(width, run).holds(sent, edge + 1)
 }
 
 // Whether a count of bits can seem to take this long, from one edge to another.
@@ -109,13 +107,8 @@ proof fn window_keeps_time(window: Window, sent: Transmission, edge: Int) {
   require edge >= window_size and sent.has_edge(edge) and window.holds(sent, edge)
   claim can_take(sent, window.runs.sum(), window.widths.sum())
 
-  prove window.widths.sum() == sent.time_of(edge) - sent.time_of(edge - window_size) by {
-    cases window.oldest
-  }
-
-  prove window.runs.sum() == sent.bit_of(edge) - sent.bit_of(edge - window_size) by {
-    cases window.oldest
-  }
+  prove window.widths.sum() == sent.time_of(edge) - sent.time_of(edge - window_size)
+  prove window.runs.sum() == sent.bit_of(edge) - sent.bit_of(edge - window_size)
 
   edges_keep_time(sent, edge - window_size, edge)
 }
@@ -125,7 +118,6 @@ proof fn errors_are_shared(sent: Transmission, bits: Int, time: Int) {
 
   spec error = sent.error_per_bit()
   claim bits * (sent.shortest - error) <= time <= bits * (sent.longest + error)
-  prove bits * error >= 8 * error
 }
 
 proof fn rate_is_measured(window: Window, sent: Transmission, edge: Int) {
@@ -148,9 +140,6 @@ proof fn rate_is_between(bits: Int, time: Int, shortest: Int, longest: Int) {
 
   spec rate = bits * timing.second / time
   claim rate * shortest <= timing.second < (rate + 1) * longest
-  prove rate * time <= bits * timing.second < (rate + 1) * time
-  prove rate * bits * shortest <= rate * time
-  prove (rate + 1) * time <= (rate + 1) * bits * longest
 }
 
 proof fn pulse_is_counted(window: Window, sent: Transmission, edge: Int) {
@@ -163,7 +152,6 @@ proof fn pulse_is_counted(window: Window, sent: Transmission, edge: Int) {
   pulse_is_one_run(sent, edge)
   edges_keep_time(sent, edge, edge + 1)
   if edge < window_size {
-    sync_has_every_edge(sent, edge)
     sync_has_every_edge(sent, edge + 1)
     sync_window_keeps_time(window, sent, edge)
     sync_bit_is_counted(sent, width, window.widths.sum())
@@ -186,7 +174,6 @@ proof fn sync_window_keeps_time(window: Window, sent: Transmission, edge: Int) {
     prove (window.oldest + 7 - age) % 8 == slot
     prove window.holds_pulse(slot, sent, end)
     sync_has_every_edge(sent, end - 1)
-    sync_has_every_edge(sent, end)
     edges_keep_time(sent, end - 1, end)
   }
 }
@@ -204,11 +191,9 @@ proof fn run_is_counted(sent: Transmission, width: Width, run: Run, time: Int, b
   claim bits_in(width, time, bits) == run
 
   prove width * bits <= (run * sent.longest + 500) * bits
-  prove width * bits >= (run * sent.shortest - 500) * bits
   prove 100 * sent.longest * bits <= 105 * sent.shortest * bits
   prove sent.shortest * bits >= 25_000 * bits
-  prove 200 * (width * bits - run * time).abs() <= (10 * run + 9) * time by { cases run }
-  prove 2 * (width * bits - run * time).abs() < time by { cases run }
+  prove 200 * (width * bits - run * time).abs() <= (10 * run + 9) * time
   prove (2 * width * bits + time) / (2 * time) == run
 }
 
@@ -222,7 +207,7 @@ proof fn sync_has_every_edge(sent: Transmission, edge: Int) {
 }
 
 // The bits between two edges, or after the last, are one pulse.
-pub proof fn pulse_is_one_run(sent: Transmission, edge: Int) {
+proof fn pulse_is_one_run(sent: Transmission, edge: Int) {
   require edge >= 0 and sent.has_edge(edge)
 
   spec body = sent.body()

@@ -34,11 +34,7 @@ proof fn edge_is_heard(listener: Listener, edge: Int, heard_at: Time, is_high: B
       listener.after_edge(heard_at, is_high).has_heard(sent, edge + 1)
     }
   } by {
-    if listener.received is some(decoded) {
-      decoder.stays_in_step(decoded, sent, edge - 1)
-    } else {
-      decoder.starts_in_step(sent)
-    }
+    if listener.received is some(decoded) { decoder.stays_in_step(decoded, sent, edge - 1) }
   }
 }
 
@@ -69,5 +65,4 @@ proof fn comes_in_time(sent: Transmission, edge: Int) {
   claim sent.time_of(edge) <= sent.time_of(0) + 7_000_000
 
   decoder.bits_keep_time(sent, 0, sent.bit_of(edge))
-  prove sent.bit_of(edge) * sent.longest <= frame_bits * 100_000
 }

@@ -34,7 +34,6 @@ pub fn survey(rounds: Int) -> List<Poll> {
   var polls = List<Poll>()
   for round in 0..rounds {
     invariant polls.size == 5 * round and poll.calls.size == polls.size
-    invariant every index, polled in polls { Int(polled.part) == index % 5 }
 
     for part in Part.all { polls.push(poll(part)) }
   }
