@@ -162,8 +162,10 @@ test "whatever is wrong, the report and the exit code agree with the log" (
 }
 
 test "a report with many findings has them all" with scenarios {
-  faults = "--drift battery=-20 --flaky battery --rate motor=+20 --twin pedals --dead display --garble light"
-  arguments = "--log --rounds {each(1, 2, 3, 20)} {faults} {each("", "--chafe ground", "--chafe supply --rise 12")}"
+  clocks = "--drift battery=-20 --rate motor=+20"
+  others = "--flaky battery --twin pedals --dead display --garble light"
+  cable = each("", "--chafe ground", "--chafe supply --rise 12")
+  arguments = "--log --rounds {each(1, 2, 3, 20)} {clocks} {others} {cable}"
   with_tool(() => {
     run = run_command(arguments)
     reader.expect_report_fits_log(run.stdout, run.exit_code)

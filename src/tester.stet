@@ -156,6 +156,9 @@ fn Listener.new(rise: Size, now: Time, is_high: Bool) -> Listener {
 // When to stop waiting for the next edge. A low wire isn't a quiet one: two senders can keep it low
 // between them for most of a reply.
 fn Listener.deadline(self) -> Int {
+  claim never allocates
+  claim never panics
+
   give_up = @began_at + max_reply_time
   if not @is_high { return give_up }
   patience = if @received is none { timing.reply_timeout } else { timing.quiet_time }
