@@ -4,6 +4,10 @@
 - SPEC.md speaks of "the stated clock tolerance" and states none. We take it to be that every bit of
   a reply is sent at 18,000 to 22,000 bit/s, and that its longest bit is at most 5% longer than its
   shortest.
+- What is "a clean wire"? We take it to be one that falls at once and rises in a steady time of up
+  to 10 us, with each edge within 0.25 us of that. The echo asks less: it would pass a wire whose
+  falls lag by several microseconds, or whose rises vary by that much, and a reply that such a wire
+  spoiled would be put down to the part. No steady fault of the simulated cable does that.
 - How long is "while the tester's own echo is failing"? We take the safer reading: one failed echo
   anywhere in a run, and no part is blamed for anything in that run. So a bicycle with both a bad
   wire and a dead part takes two runs, with the wire mended in between.
@@ -11,7 +15,7 @@
 ## Rules that must always hold
 1. On a clean wire, any reply within the clock tolerance decodes exactly.
 2. A part is never blamed for silence while the tester's own echo is failing.
-3. Every diagnosis cites the polls that support it.
+3. Every diagnosis cites the polls that support it, once each, and the report prints every one.
 4. A bicycle is never called healthy if a poll went wrong, nor faulty if none did.
 5. Nothing on the wire can crash the decoder or make it use more memory.
 

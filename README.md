@@ -49,23 +49,57 @@ all come back within 10 us, with no others among them. It decodes a reply edge b
 only the last eight pulses, from which it works out the sender's rate as it goes.
 
 **The clock tolerance:** every bit of a reply is sent at 18,000 to 22,000 bit/s, and its longest bit
-is at most 5% longer than its shortest. Replies from half to double the rate are still read, and
-reported as wrong.
+is at most 5% longer than its shortest. Other replies from half to double the rate are still read,
+and reported as wrong if they measure more than 30 bit/s outside those limits.
 
 ## What's proved, and what's tested
 
-Proved:
-- Given the pulses of any reply within the tolerance, the decoder returns exactly its message, and
-  measures an allowed rate (src/exactness.stet).
-- No pulse can make the decoder crash or allocate memory.
-- If any echo in a run failed, the diagnosis blames no part (src/diagnosis.stet, as are the next two).
-- Every finding cites at least one poll, each cited poll shows a symptom of that fault, and every
-  poll that went wrong is cited.
-- There are no findings exactly when every echo and every reply was good.
+### Proved
 
-Only tested, against the simulated bicycle:
-- Timing the edges: measuring the echo, and correcting a reply's pulses for the wire's rise time.
-- Sorting replies into good, wrong rate, out of step, garbled and silent, and decoding those outside
-  the tolerance.
+**Reading a reply** (`listen` in src/tester.stet, which every poll calls). On a clean wire:
+- Any reply within the tolerance is read exactly, and is good. That covers the timeouts, the
+  correction for the wire's rise time, the decoder, and the checks of the address and the rate.
+- Any other reply from half to double the rate that wanders by at most 5% is read exactly too. Its
+  rate is called wrong if all of its bits are under 17,940 bit/s, or all are over 22,070.
+
+Here a reply is one that has the polled part's address and begins within 1.2 ms. A wire is clean if
+it carries nothing else, the rise time that the echo measured is at most 10 us, and each edge comes
+within 0.25 us of when it's due, which for a rise is that much later than it was sent.
+
+On any wire, no edge can make the tester crash or allocate memory as it decodes and sorts a reply,
+so long as its clock reads from 0 to 146 years. That limit is checked as it runs.
+
+**Judging an echo** (src/echo.stet). Given what was counted and timed, an echo is good exactly when
+every edge came back within 10 us and no others did, stuck exactly when the wire never moved, and
+slow exactly when its rises were late by the same time, within 10%, on a wire that was high at rest
+and had no stray edge, late fall or rise that timed out.
+
+**The diagnosis** (src/diagnosis.stet):
+- If any echo in a run failed, no part is blamed.
+- Every finding cites at least one poll. It cites all the polls that show its fault, once each, and
+  no others. A garbled reply counts toward a collision if more of that part's replies were out of
+  step, and otherwise toward a garbled part.
+- Every poll that went wrong is cited by exactly one finding, and no cause has two findings.
+- A short is put down to a rail only if the wire never left that rail, and a cut is blamed in place
+  of silent parts only as NOTES.md says.
+
+**The report** (src/report.stet and src/main.stet):
+- A run prints the report on its own polls, with one paragraph for each finding.
+- A paragraph gives the number of that finding's polls, and quotes the first three. It's a FAULT
+  with three or more, and SUSPECTED with fewer, unless blame was withheld and it's NOT JUDGED.
+- The report says HEALTHY, and the run exits with 0, exactly when every echo and every reply was
+  good. Any other run exits with 1.
+
+These cover the runs that finish, and not one that runs out of memory or loses its output.
+
+### Only tested
+- Sending the request, and counting and timing the echo's edges. One test makes each edge of a poll
+  late or lost in turn, and another sweeps a stray pulse across the whole poll.
+- That the simulated cable is clean in the sense above, and that the echo's rise time is the right
+  one to correct by. Replies at the limits of the tolerance are sent through whole polls, on wires
+  that rise in 1 to 10 us.
+- Sorting the replies that the proof leaves out into wrong rate, out of step, garbled and silent.
 - That the fault that's named is the one that was planted.
-- The frame's layout and checksum, the parts' calibration, and the printed report.
+- The report's words: headlines, advice, the summary, each poll's line, and the list of poll numbers
+  with its "...". For generated faults, a test reads the report back and checks it against `--log`.
+- The frame's layout and checksum, the parts' calibration, and the command line.
