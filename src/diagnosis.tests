@@ -32,6 +32,16 @@ test "a chafed wire is named, and a dead part's silence is withheld" (seed: Int,
   expect Set.of(causes) == Set.of([Cause.wire(:passing_short), Cause.withheld])
 }
 
+test "a short that comes only while parts answer isn't taken for their fault" {
+  (seed, rounds) = each((167, 3), (13_949, 6))
+  causes = causes_of(Setup { seed, short: :chafed(:ground) }, rounds)
+  expect Set.of(causes) == Set.of([Cause.wire(:passing_short), Cause.withheld])
+}
+
+test "a short that spoils no reply is still found in one round" {
+  expect causes_of(Setup { seed: 9, short: :chafed(:ground) }, 1) == [:wire(:passing_short)]
+}
+
 test "whatever else is wrong, no part is blamed on a shorted wire" (
   seed: Int,
   short: Short,
