@@ -52,6 +52,20 @@ test "whatever else is wrong, no part is blamed on a shorted wire" (
     .all(cause => cause is :wire(_) | :withheld)
 }
 
+type FewRounds = Int where 1 <= it <= 4
+
+test "however short the run, a chafed wire is found and nothing else is blamed" (
+  seed: Int,
+  rail: Rail,
+  rounds: FewRounds,
+  cut_before: Part?,
+  twins: List<Part>,
+  defects: List<(Part, Defect)>,
+) {
+  causes = causes_of(Setup { seed, short: :chafed(rail), cut_before, twins, defects }, rounds)
+  expect causes.filter(cause => cause is not :withheld) == [:wire(:passing_short)]
+}
+
 test "a cut is placed, unless only the last part is beyond it" (part: Part) {
   expected: Cause = if part is :light { :part(:light, :silent) } else { :cut_before(part) }
   expect causes_of(Setup { cut_before: part }) == [expected]
