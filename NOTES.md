@@ -11,6 +11,9 @@
 - How long is "while the tester's own echo is failing"? We take the safer reading: one failed echo
   anywhere in a run, and no part is blamed for anything in that run. So a bicycle with both a bad
   wire and a dead part takes two runs, with the wire mended in between.
+- How rare a short must be found? A run ends by watching the wire for 50 ms low and 50 ms high. We
+  chose that to outlast the simulated chafe, which touches at least every 30 ms. A rarer short could
+  still miss every echo, and a reply that it spoiled would be put down to the part.
 
 ## Rules that must always hold
 1. On a clean wire, any reply within the clock tolerance decodes exactly.
@@ -31,7 +34,5 @@
 - A part has 1.2 ms after the request to begin its reply.
 - A reply that wanders by more than 5% is still good if it decodes, and starts and ends at an
   allowed rate.
-- A short that misses every echo can't be told from a part's bad reply. That happens in a run of a
-  round or two, and hardly ever in eight.
 - If `--rate` or `--drift` names a part twice, the last one counts. A twin has none of its part's
   faults.

@@ -48,6 +48,9 @@ tester listens to each edge that it sends, before the reply and after it. Its ec
 all come back within 10 us, with no others among them. It decodes a reply edge by edge, keeping
 only the last eight pulses, from which it works out the sender's rate as it goes.
 
+A short that comes and goes could fall between the echoes. So the last poll's probe holds the wire
+low for 50 ms and then leaves it high for 50 ms, and any edge meanwhile fails that poll's echo.
+
 **The clock tolerance:** every bit of a reply is sent at 18,000 to 22,000 bit/s, and its longest bit
 is at most 5% longer than its shortest. Other replies from half to double the rate are still read,
 and reported as wrong if they measure more than 30 bit/s outside those limits.
@@ -99,7 +102,8 @@ These cover the runs that finish, and not one that runs out of memory or loses i
   one to correct by. Replies at the limits of the tolerance are sent through whole polls, on wires
   that rise in 1 to 10 us.
 - Sorting the replies that the proof leaves out into wrong rate, out of step, garbled and silent.
-- That the fault that's named is the one that was planted.
+- That the fault that's named is the one that was planted, and that a chafed wire is found in a run
+  of any length.
 - The report's words: headlines, advice, the summary, each poll's line, and the list of poll numbers
   with its "...". For generated faults, a test reads the report back and checks it against `--log`.
 - The frame's layout and checksum, the parts' calibration, and the command line.

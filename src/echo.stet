@@ -64,10 +64,10 @@ pub fn Echo.send_pulse(edit self, low_bits: Int, high_bits: Int) {
 }
 
 // A pulse that waits for the wire to rise, so it can time an edge that's slower than a whole bit.
-pub fn Echo.send_probe(edit self, low_bits: Int) {
+pub fn Echo.send_probe(edit self, low_bits: Int, high_bits: Int = timing.pause_bits) {
   @send_low(low_bits)
   if not @let_rise(Wire.now() + timing.rise_timeout) { @upsets += 1 }
-  @watch_until(Wire.now() + timing.pause_bits * timing.nominal_bit)
+  @watch_until(Wire.now() + high_bits * timing.nominal_bit)
 }
 
 fn Echo.send_low(edit self, bits: Int) {

@@ -57,6 +57,7 @@ type Loopback {
   time: Int = 0,
   edges_sent: Int = 0,
   level: Bool = true,
+  last_sent_at: Int = 0,
 }
 
 fn Loopback.new(mishap: Mishap?) -> Loopback {
@@ -66,6 +67,7 @@ fn Loopback.new(mishap: Mishap?) -> Loopback {
 fn Loopback.echo(edit self) {
   edge = @edges_sent
   @edges_sent += 1
+  @last_sent_at = @time
   match @mishap {
     some(:lost(first)) if edge == first or edge == first + 1 => {}
     some(:late(chosen, lag)) if edge == chosen => @flips.push(@time + lag)
@@ -115,5 +117,15 @@ test "a blip at any moment of a poll spoils its echo, or else is heard as a bad 
     } else {
       expect polled.echo.verdict() == :good and polled.reply is :garbled | :overlapped(_)
     }
+  }
+}
+
+test "a run ends by watching the wire for 50 ms low, and then for 50 ms high" {
+  rounds = each(1, 2)
+  (clean, released_at) = with Wire = Loopback(none) { (tester.survey(rounds), Wire.last_sent_at) }
+  expect clean.all(polled => polled.echo.verdict() is :good)
+  for offset in -49_900..=49_900 by 200 {
+    polls = with Wire = Loopback(:blip(released_at + 1_000 * offset)) { tester.survey(rounds) }
+    expect polls.find_where(polled => polled.echo.verdict() is :erratic) == polls.size - 1
   }
 }

@@ -35,15 +35,19 @@ pub fn survey(rounds: Int) -> List<Poll> {
   for round in 0..rounds {
     invariant polls.size == 5 * round and poll.calls.size == polls.size
 
-    for part in Part.all { polls.push(poll(part)) }
+    for part in Part.all {
+      polls.push(poll(part, ends_run: round == rounds - 1 and part == Part.all.last()))
+    }
   }
 
   polls
 }
 
 // The echo covers both sides of the reply, so a wire that fails after the request isn't taken for
-// a silent part.
-pub fn poll(part: Part) -> Poll {
+// a silent part. The run's last probe is a long one, since a short that only came during replies
+// would look like the parts' fault. Its low shows a short to the supply, and its high one to
+// ground.
+pub fn poll(part: Part, ends_run: Bool = false) -> Poll {
   // The reply that's recorded is the one that was heard for this part, and a probe follows it.
   claim result.part == part and listen.calls.size == 1
   claim any listen(asked, _) returned reply { asked == part and reply == result.reply }
@@ -53,7 +57,12 @@ pub fn poll(part: Part) -> Poll {
   heard.send_probe(timing.break_bits)
   send_request(edit heard, part)
   reply = listen(part, heard.fastest_rise else 0)
-  heard.send_probe(1)
+  if ends_run {
+    heard.send_probe(timing.watch_bits, timing.watch_bits)
+  } else {
+    heard.send_probe(1)
+  }
+
   Poll { part, echo: heard, reply }
 }
 

@@ -38,5 +38,9 @@ pub const quiet_time = 50 * nominal_bit
 // A wire that's still low this long after its release is being held there.
 pub const rise_timeout = 24 * nominal_bit
 
+// A run ends with the wire held low for this long, and then left high for as long, which is 50 ms.
+// A short that comes back that often can't hide among the replies.
+pub const watch_bits = 1_000
+
 // A sound wire follows its driver within this time.
 pub const max_lag = 10 * microsecond
