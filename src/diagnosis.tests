@@ -116,6 +116,11 @@ test "a short that delays one rise a little isn't taken for slow edges" {
   expect not causes.has(:wire(:slow_edges))
 }
 
+test "a short that nudges one rise past the limit isn't taken for slow edges" {
+  causes = causes_of(Setup { seed: 714, rise: 10_000, short: :chafed(:ground) })
+  expect Set.of(causes) == Set.of([Cause.wire(:passing_short), Cause.withheld])
+}
+
 test "garbled replies count toward a collision only if more replies were out of step" {
   clean = with Wire = Bike(Setup {}) { tester.poll(:light) }
   garbled = Poll { ..clean, reply: :garbled }
