@@ -56,6 +56,10 @@ spec fn has_good_echoes(polls: [Poll]) -> Bool {
   every poll in polls { poll.echo.verdict() is :good }
 }
 
+spec fn has_short(polls: [Poll]) -> Bool {
+  any poll in polls { poll.echo.verdict() is :stuck_low | :stuck_high | :erratic }
+}
+
 spec fn never_moved(polls: [Poll], is_high: Bool) -> Bool {
   every poll in polls {
     poll.echo.edges_heard == 0 and poll.echo.began_high == is_high
@@ -137,6 +141,16 @@ pub fn diagnose(polls: [Poll]) -> List<Finding> {
 
   // The run's other polls don't contradict a finding.
   claim every finding in result { fits_run(finding.cause, polls) }
+
+  // A short can delay a rise. So if there's one, a poll that had any rise within the limit is no
+  // evidence of slow edges.
+  claim every finding in result {
+    if finding.cause is :wire(:slow_edges) and has_short(polls) {
+      every index in finding.cited {
+        polls[index].echo.fastest_rise is some(quickest) and quickest > 10_000
+      }
+    }
+  }
 
   // A bicycle is called healthy exactly when every poll went well.
   claim result.is_empty() == every poll in polls { went_well(poll) }
