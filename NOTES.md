@@ -26,7 +26,8 @@
 - A finding with fewer than three polls is only SUSPECTED, and its advice is to test again.
 - A short is put down to ground or to the supply only if the wire never moved in the whole run.
   Any other short "comes and goes".
-- Edges are called slow only if a poll's rises are all late by the same time, within 10%.
+- Edges are called slow only if a poll's rises all take the same time, within 10%, and one takes
+  over 10 us. If the run also shows a short, they all have to, or the poll counts toward the short.
 - If the last two or more parts on the cable never answer, the cable is blamed and they aren't.
 - Garbled replies count toward a collision if more of that part's replies were out of step.
 - Noise on the edges can put a measured rate out by 30 bit/s, and the part gets the benefit of that

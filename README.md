@@ -81,7 +81,8 @@ and had no stray edge, late fall or rise that timed out.
 - If any echo in a run failed, no part is blamed.
 - Every finding cites at least one poll. It cites all the polls that show its fault, once each, and
   no others. A garbled reply counts toward a collision if more of that part's replies were out of
-  step, and otherwise toward a garbled part.
+  step, and otherwise toward a garbled part. A slow echo that had a rise within 10 us counts toward
+  a short if the run shows one.
 - Every poll that went wrong is cited by exactly one finding, and no cause has two findings.
 - A short is put down to a rail only if the wire never left that rail, and a cut is blamed in place
   of silent parts only as NOTES.md says.

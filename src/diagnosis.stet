@@ -21,7 +21,7 @@ spec fn supports(poll: Poll, cause: Cause) -> Bool {
   match cause {
     :wire(:short_to_ground) => echo is :stuck_low
     :wire(:short_to_supply) => echo is :stuck_high
-    :wire(:passing_short) => echo is :stuck_low | :stuck_high | :erratic
+    :wire(:passing_short) => echo is :stuck_low | :stuck_high | :erratic or is_borderline(poll)
     :wire(:slow_edges) => echo is :slow
     :cut_before(first) => echo is :good and poll.reply is :silence and Int(poll.part) >= Int(first)
     :withheld => echo is :good and poll.reply is not :good(_)
@@ -39,7 +39,8 @@ spec fn fits_run(cause: Cause, polls: [Poll]) -> Bool {
   match cause {
     :wire(:short_to_ground) => never_moved(polls, false)
     :wire(:short_to_supply) => never_moved(polls, true)
-    :wire(:passing_short) => not never_moved(polls, false) and not never_moved(polls, true)
+    :wire(:passing_short) =>
+      has_short(polls) and not never_moved(polls, false) and not never_moved(polls, true)
     :wire(:slow_edges) => true
     :cut_before(first) => has_good_echoes(polls) and is_cut_before(first, polls)
     :withheld => not has_good_echoes(polls)
@@ -60,6 +61,11 @@ spec fn has_short(polls: [Poll]) -> Bool {
   any poll in polls { poll.echo.verdict() is :stuck_low | :stuck_high | :erratic }
 }
 
+// The echo was slow, but not on every rise.
+spec fn is_borderline(poll: Poll) -> Bool {
+  poll.echo.verdict() is :slow and poll.echo.fastest_rise is some(quickest) and quickest <= 10_000
+}
+
 spec fn never_moved(polls: [Poll], is_high: Bool) -> Bool {
   every poll in polls {
     poll.echo.edges_heard == 0 and poll.echo.began_high == is_high
@@ -73,12 +79,15 @@ spec fn is_cut_before(first: Part, polls: [Poll]) -> Bool {
     and (first is :battery or not is_silent_from(Int(first) - 1, polls))
 }
 
-// Whether a finding has to cite a poll. A garbled reply supports two causes, and counts toward a
-// collision only if more of that part's replies were out of step.
+// Whether a finding has to cite a poll. Two kinds of poll support two causes each. A garbled reply
+// counts toward a collision only if more of that part's replies were out of step, and a borderline
+// echo counts toward a short only if the run shows one.
 spec fn counts_toward(poll: Poll, cause: Cause, polls: [Poll]) -> Bool {
   supports(poll, cause)
     and if cause is :part(part, fault) and poll.reply is :garbled {
       (fault is :collision) == is_mostly_out_of_step(part, polls)
+    } else if is_borderline(poll) {
+      (cause is :wire(:passing_short)) == has_short(polls)
     } else {
       true
     }
@@ -209,6 +218,7 @@ pub fn diagnose(polls: [Poll]) -> List<Finding> {
 // What only the whole run can show.
 type Overview {
   has_failed_echo: Bool,
+  has_short: Bool,
   is_always_low: Bool,
   is_always_high: Bool,
   cut_before: Part?,
@@ -218,6 +228,7 @@ type Overview {
 fn Overview.new(polls: [Poll]) -> Overview {
   Overview {
     has_failed_echo: polls.any(poll => poll.echo.verdict() is not :good),
+    has_short: polls.any(poll => poll.echo.verdict() is :stuck_low | :stuck_high | :erratic),
     is_always_low: polls.all(poll => poll.echo.verdict() is :stuck_low),
     is_always_high: polls.all(poll => poll.echo.verdict() is :stuck_high),
     cut_before: find_cut(polls),
@@ -252,6 +263,8 @@ fn Overview.explain(self, poll: Poll) -> Cause? {
     :stuck_low if @is_always_low => :wire(:short_to_ground)
     :stuck_high if @is_always_high => :wire(:short_to_supply)
     :stuck_low | :stuck_high | :erratic => :wire(:passing_short)
+    // On a wire that's near the limit, a short can nudge a rise past it.
+    :slow if @has_short and poll.echo.has_prompt_rise() => :wire(:passing_short)
     :slow => :wire(:slow_edges)
     :good => @explain_reply(poll)
   }

@@ -121,6 +121,12 @@ test "a short that nudges one rise past the limit isn't taken for slow edges" {
   expect Set.of(causes) == Set.of([Cause.wire(:passing_short), Cause.withheld])
 }
 
+test "with no short, a wire that's barely past the limit is slow" {
+  polls = with Wire = Bike(Setup { rise: 10_100 }) { tester.survey(8) }
+  expect polls.any(poll => poll.echo.has_prompt_rise())
+  expect diagnose(polls).map(finding => finding.cause) == [:wire(:slow_edges)]
+}
+
 test "garbled replies count toward a collision only if more replies were out of step" {
   clean = with Wire = Bike(Setup {}) { tester.poll(:light) }
   garbled = Poll { ..clean, reply: :garbled }

@@ -53,6 +53,10 @@ pub fn Echo.verdict(self) -> Verdict {
   if @slowest_rise - fastest <= fastest / 10 { :slow } else { :erratic }
 }
 
+pub fn Echo.has_prompt_rise(self) -> Bool {
+  @fastest_rise is some(fastest) and fastest <= timing.max_lag
+}
+
 pub fn Echo.new() -> Echo { Echo { began_high: Wire.is_high() } }
 
 // Holds the wire low and then lets it go, each for a count of bits.

@@ -171,3 +171,11 @@ test "a report with many findings has them all" with scenarios {
     reader.expect_report_fits_log(run.stdout, run.exit_code)
   })
 }
+
+test "a rise that a short nudged past the limit is cited for the short" with scenarios {
+  with_tool(() => {
+    run = run_command("--log --chafe ground --rise 10 --seed 714")
+    expect run.stdout.contains("echo SLOW") and not run.stdout.contains("rises too slowly")
+    reader.expect_report_fits_log(run.stdout, run.exit_code)
+  })
+}

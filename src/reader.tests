@@ -59,6 +59,13 @@ fn has_good_reply(line: Str) -> Bool {
   line.cut_text(" | ").1 is some(reply) and reply[0].is_digit()
 }
 
+fn shows_short(line: Str) -> Bool { line.contains("STUCK") or line.contains("ERRATIC") }
+
+// Within 10% of the limit.
+fn is_barely_slow(line: Str) -> Bool {
+  line.contains("SLOW, rise 10.") or line.contains("SLOW, rise 11.0")
+}
+
 fn part_in(line: Str) -> Str { line.words().get(1) else panic("{line} names no part") }
 
 fn expect_summary_fits(summary: [Str], log: [Str]) {
@@ -96,7 +103,7 @@ fn bears_out(line: Str, headline: Str, log: [Str]) -> Bool {
   if headline.contains("shorted to ground") { return line.contains("STUCK LOW") }
   if headline.contains("shorted to the supply") { return line.contains("STUCK HIGH") }
   if headline.contains("comes and goes") {
-    return line.contains("STUCK") or line.contains("ERRATIC")
+    return shows_short(line) or (is_barely_slow(line) and log.any(shows_short))
   }
 
   if headline.contains("rises too slowly") { return line.contains("SLOW") }
