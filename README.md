@@ -88,7 +88,8 @@ and had no stray edge, late fall or rise that timed out.
   of silent parts only as NOTES.md says.
 
 **The report** (src/report.stet and src/main.stet):
-- A run prints the report on its own polls, with one paragraph for each finding.
+- A run polls each part as often as `--rounds` says, and prints the report on those polls, with one
+  paragraph for each finding.
 - A paragraph gives the number of that finding's polls, and quotes the first three. It's a FAULT
   with three or more, and SUSPECTED with fewer, unless blame was withheld and it's NOT JUDGED.
 - The report says HEALTHY, and the run exits with 0, exactly when every echo and every reply was

@@ -16,6 +16,11 @@ fn main() -> u8 {
     result == if every poll in polls { diagnosis.went_well(poll) } { 0 } else { 1 }
   }
 
+  // It makes as many rounds as it was asked to.
+  claim before tester.survey(rounds) {
+    any cli.read<Options>(_) returned asked { asked.rounds == rounds }
+  }
+
   // It prints the report on those polls.
   claim after tester.survey(_) returned polls {
     print_lines(report.lines(polls, diagnosis.diagnose(polls))) called

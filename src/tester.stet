@@ -31,9 +31,13 @@ pub fn survey(rounds: Int) -> List<Poll> {
   claim result.size == 5 * max(rounds, 0) and poll.calls.size == result.size
   claim every index, polled in result { Int(polled.part) == index % 5 }
 
+  // Each result is just what its poll returned.
+  claim every index, call in poll.calls { call.result == result[index] }
+
   var polls = List<Poll>()
   for round in 0..rounds {
     invariant polls.size == 5 * round and poll.calls.size == polls.size
+    invariant every index, call in poll.calls { call.result == polls[index] }
 
     for part in Part.all {
       polls.push(poll(part, ends_run: round == rounds - 1 and part == Part.all.last()))
