@@ -129,3 +129,9 @@ test "a run ends by watching the wire for 50 ms low, and then for 50 ms high" {
     expect polls.find_where(polled => polled.echo.verdict() is :erratic) == polls.size - 1
   }
 }
+
+test "a fall that never comes back is an upset, which no slow wire explains" {
+  for edge in 0..poll_with(:display, none).echo.edges_sent by 2 {
+    expect poll_with(:display, :lost(edge)).echo.upsets == 1
+  }
+}
