@@ -4,10 +4,14 @@
 - SPEC.md speaks of "the stated clock tolerance" and states none. We take it to be that every bit of
   a reply is sent at 18,000 to 22,000 bit/s, and that its longest bit is at most 5% longer than its
   shortest.
+- Should a part be blamed for wandering, if its replies still decode? We don't blame it. Its rate is
+  only measured as an average over a reply's first eight pulses and over its last eight, so
+  `--drift motor=-11`, whose last bits are at about 17,800 bit/s, is called healthy.
 - What is "a clean wire"? We take it to be one that falls at once and rises in a steady time of up
   to 10 us, with each edge within 0.25 us of that. The echo asks less: it would pass a wire whose
   falls lag by several microseconds, or whose rises vary by that much, and a reply that such a wire
-  spoiled would be put down to the part. No steady fault of the simulated cable does that.
+  spoiled would be put down to the part. Falls that lag by 4 us get a collision reported at every
+  address. No option makes the simulated cable do that, but real hardware would need it mended.
 - How long is "while the tester's own echo is failing"? We take the safer reading: one failed echo
   anywhere in a run, and no part is blamed for anything in that run. So a bicycle with both a bad
   wire and a dead part takes two runs, with the wire mended in between.
@@ -33,7 +37,7 @@
 - Noise on the edges can put a measured rate out by 30 bit/s, and the part gets the benefit of that
   doubt. So a measured rate is allowed from 17,970 to 22,030 bit/s.
 - A part has 1.2 ms after the request to begin its reply.
-- A reply that wanders by more than 5% is still good if it decodes, and starts and ends at an
-  allowed rate.
+- A reply that wanders by more than 5% is still good if it decodes, and both of its measured rates
+  are allowed.
 - If `--rate` or `--drift` names a part twice, the last one counts. A twin has none of its part's
   faults.

@@ -52,8 +52,9 @@ A short that comes and goes could fall between the echoes. So the last poll's pr
 low for 50 ms and then leaves it high for 50 ms, and any edge meanwhile fails that poll's echo.
 
 **The clock tolerance:** every bit of a reply is sent at 18,000 to 22,000 bit/s, and its longest bit
-is at most 5% longer than its shortest. Other replies from half to double the rate are still read,
-and reported as wrong if they measure more than 30 bit/s outside those limits.
+is at most 5% longer than its shortest. Replies from half to double the rate are still read, unless
+they wander too abruptly. A rate is reported as wrong if its average over a reply's first or last
+eight pulses is more than 30 bit/s outside those limits.
 
 ## What's proved, and what's tested
 
@@ -99,7 +100,8 @@ These cover the runs that finish, and not one that runs out of memory or loses i
 
 ### Only tested
 - Sending the request, and counting and timing the echo's edges. One test makes each edge of a poll
-  late or lost in turn, and another sweeps a stray pulse across the whole poll.
+  late or lost in turn, and others sweep a stray pulse across a whole poll and across the long
+  probe that ends a run.
 - That the simulated cable is clean in the sense above, and that the echo's rise time is the right
   one to correct by. Replies at the limits of the tolerance are sent through whole polls, on wires
   that rise in 1 to 10 us.
