@@ -180,6 +180,8 @@ pub fn diagnose(polls: [Poll]) -> List<Finding> {
 
     cause = overview.explain(poll) else continue
     proof cause_is_right(overview, polls, index)
+
+    // Of the findings so far, only one with this cause has to cite this poll.
     prove every finding in findings {
       counts_toward(poll, finding.cause, polls) == (finding.cause == cause)
     } by {
