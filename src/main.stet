@@ -4,7 +4,7 @@ import io
 import ./bike/bike { Bike }
 import ./diagnosis
 import ./evidence
-import ./options { Options }
+import ./options
 import ./report
 import ./tester
 import ./wire { Wire }
@@ -18,7 +18,7 @@ fn main() -> u8 {
 
   // It makes as many rounds as it was asked to.
   claim before tester.survey(rounds) {
-    any cli.read<Options>(_) returned asked { asked.rounds == rounds }
+    any options.parse(_) returned asked { asked.0.rounds == rounds }
   }
 
   // It prints the report on those polls.
@@ -29,10 +29,11 @@ fn main() -> u8 {
   claim print_lines.calls.size <= 1
 
   // Only --help or a wrong command line ends it without a run.
-  claim tester.survey called or cli.read<Options> failed _
+  claim tester.survey called or options.parse failed _
 
-  chosen = cli.read<Options>("bikebus") catch e { return cli.report(e) }
-  polls = with Wire = Bike(chosen.setup()) { tester.survey(chosen.rounds) }
+  arguments = Env.args()
+  (chosen, setup) = options.parse(arguments.map(word => word[..])) catch e { return cli.report(e) }
+  polls = with Wire = Bike(setup) { tester.survey(chosen.rounds) }
   if chosen.log {
     for index, poll in polls { Console.print(evidence.poll_line(index, poll)) }
     Console.print("")

@@ -41,9 +41,41 @@ test "a wrong command line is refused" with scenarios {
     ("--rounds 0", "--rounds: must be at least 1"),
     ("--dead bell", "--dead has to be one of battery, motor, pedals, display, light"),
     ("--short ground --chafe supply", "--short and --chafe can't be used together"),
+    ("--short ground@motor --chafe supply@light", "--short and --chafe can't be used together"),
+    ("--short frame", "--short has to be one of ground, supply"),
+    ("--chafe frame@motor", "--chafe has to be one of ground, supply"),
+    ("--rise slow", "--rise has to be an integer"),
+    ("--rise 1001@motor", "--rise: must be from 1 to 1000"),
+    ("--rounds 3@motor", "--rounds has to be an integer"),
   )
   refusal = CommandResult { exit_code: 2, stderr: "bikebus: {message} (see --help)\n" }
   with_tool(() => { expect run_command(arguments) == refusal })
+}
+
+test "an unknown place is refused" with scenarios {
+  (option, value) = each(("--short", "ground"), ("--chafe", "supply"), ("--rise", "40"))
+  place = each("bell", "", "motor@light")
+  message = "{option}: the place has to be one of battery, motor, pedals, display, light"
+  refusal = CommandResult { exit_code: 2, stderr: "bikebus: {message} (see --help)\n" }
+  with_tool(() => { expect run_command("{option} {value}@{place}") == refusal })
+}
+
+test "a wire fault acts alike on any stretch, unless it's beyond a cut" with scenarios {
+  fault = each("--short ground", "--short=supply", "--chafe ground", "--rise 40", "--rise=7")
+  (stretch, is_felt) = each(("battery", true), ("pedals", true), ("display", false))
+  with_tool(() => {
+    expect run_command("--log {fault}@{stretch}") == run_command("--log {fault}")
+    expect run_command("--log --cut pedals {fault}@{stretch}")
+      == run_command("--log --cut pedals {if is_felt { fault } else { "" }}")
+  })
+}
+
+test "the last use of an option gives both its value and its place" with scenarios {
+  with_tool(() => {
+    expect run_command("--cut motor --rise 20@light --rise 40")
+      == run_command("--cut motor --rise 40")
+    expect run_command("--cut motor --rise 40 --rise 20@light") == run_command("--cut motor")
+  })
 }
 
 test "the report on a dead display" with scenarios {

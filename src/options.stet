@@ -14,6 +14,9 @@ type RiseMicros = Int where 1 <= it <= 1000, "must be from 1 to 1000"
 // Polls a simulated electric bicycle's parts over one wire, and says what's wrong and why.
 // The bicycle is sound unless options plant faults in it, which the tester isn't told about.
 // A PART is battery, motor, pedals, display or light, which is their order along the cable.
+// The cable has five stretches, each named for the part that it leads to. --short, --chafe and
+// --rise may name theirs, as in --short ground@display. The default is the battery's.
+// A cut lies at its stretch's far end, and a fault beyond it has no effect.
 pub data Options {
   log: Bool,                          // print every poll
   rounds: Rounds = 8,                 // poll each part this many times
@@ -43,11 +46,48 @@ pub Options is cli.Cli {
   drift as "--drift PART=PERCENT"
 }
 
-pub fn Options.setup(self) -> Setup {
+// Returns the options, and the bicycle that they describe.
+pub fn parse(words: [Str]) -> (Options, Setup) {
+  (plain_words, places) = split_places(words)
+  chosen = cli.parse<Options>("bikebus", plain_words)
+  (chosen, chosen.setup(places))
+}
+
+// What follows the @ in an option's value, by the option's name.
+type Places = Map<Text, Text?>
+
+// std/cli has no form for VALUE@PLACE. With the places taken off, it can still check the values.
+fn split_places(words: [Str]) -> (List<Str>, Places) {
+  var plain_words = List<Str>(), places: Places = Map()
+  for at, word in words {
+    option = if at == 0 or word.starts_with("--") { word.cut('=').0 } else { words[at - 1] }
+    if option is "--short" | "--chafe" | "--rise" {
+      (plain, place) = word.cut('@')
+      plain_words.push(plain)
+      places[option] = place
+    } else {
+      plain_words.push(word)
+    }
+  }
+
+  (plain_words, places)
+}
+
+fn stretch_of(option: Literal, places: Places) -> Part {
+  some(some(name)) = places.get(option) else return :battery
+  Part.from_name(name) else fail cli.invalid(
+    "bikebus",
+    "{option}: the place has to be one of battery, motor, pedals, display, light",
+  )
+}
+
+fn Options.setup(self, places: Places) -> Setup {
   Setup {
     seed: @seed,
     rise: @rise * timing.microsecond,
+    rise_stretch: stretch_of("--rise", places),
     short: @short.map(rail => Short.solid(rail)) else @chafe.map(rail => Short.chafed(rail)),
+    short_stretch: stretch_of(if @chafe is none { "--short" } else { "--chafe" }, places),
     cut_before: @cut,
     twins: @twin,
     defects: @defects(),

@@ -6,14 +6,22 @@ import /src/wire { Wire }
 import ./cable { Cable, Short }
 import ./node { Defect, Node }
 
-// What's wrong with the bicycle. By default, nothing is.
+// What's wrong with the bicycle. By default, nothing is. A stretch of the cable is named for the
+// part that it leads to.
 pub data Setup {
   seed: Int = 1,
   rise: Int = cable.sound_rise,
+  rise_stretch: Part = :battery,
   short: Short? = none,
+  short_stretch: Part = :battery,
   cut_before: Part? = none,
   twins: List<Part> = [],  // Each is a second, sound part with the same address.
   defects: List<(Part, Defect)> = [],
+}
+
+// Whether a fault on a stretch reaches the tester. A cut lies at its own stretch's far end.
+fn Setup.is_connected(self, stretch: Part) -> Bool {
+  Int(stretch) <= Int(@cut_before else Part.light)
 }
 
 table reading_of(part: Part) -> u16 {
@@ -43,7 +51,9 @@ pub fn Bike.new(setup: Setup) -> Bike {
     }
   }
 
-  Bike { cable: Cable(setup.rise, setup.short, rng), nodes }
+  rise = if setup.is_connected(setup.rise_stretch) { setup.rise } else { cable.sound_rise }
+  short = if setup.is_connected(setup.short_stretch) { setup.short } else { none }
+  Bike { cable: Cable(rise, short, rng), nodes }
 }
 
 fn Bike.drive_cable(edit self) {
