@@ -35,18 +35,19 @@ spec fn supports(poll: Poll, cause: Cause) -> Bool {
 }
 
 // What a cause needs of the run as a whole.
-spec fn fits_run(cause: Cause, polls: [Poll]) -> Bool {
+spec fn fits_run(cause: Cause, polls: [Poll], last_part: Part) -> Bool {
   match cause {
     :wire(:short_to_ground) => never_moved(polls, false)
     :wire(:short_to_supply) => never_moved(polls, true)
     :wire(:passing_short) =>
       has_short(polls) and not never_moved(polls, false) and not never_moved(polls, true)
     :wire(:slow_edges) => true
-    :cut_before(first) => has_good_echoes(polls) and is_cut_before(first, polls)
+    :cut_before(first) => has_good_echoes(polls) and is_cut_before(first, polls, last_part)
     :withheld => not has_good_echoes(polls)
     :part(part, fault) => has_good_echoes(polls) and match fault {
       // A cut wouldn't explain it.
-      :silent => not is_silent_from(min(Int(part), Int(Part.display)), polls)
+      :silent =>
+        last_part is :battery or not is_silent_from(min(Int(part), Int(last_part) - 1), polls)
       :collision => any poll in polls { poll.part == part and poll.reply is :overlapped(_) }
       :wrong_rate | :garbled => true
     }
@@ -73,8 +74,8 @@ spec fn never_moved(polls: [Poll], is_high: Bool) -> Bool {
 }
 
 // Two or more parts lie beyond a cut and never answer, and the part before it does.
-spec fn is_cut_before(first: Part, polls: [Poll]) -> Bool {
-  first is not :light
+spec fn is_cut_before(first: Part, polls: [Poll], last_part: Part) -> Bool {
+  Int(first) < Int(last_part)
     and is_silent_from(Int(first), polls)
     and (first is :battery or not is_silent_from(Int(first) - 1, polls))
 }
@@ -115,8 +116,9 @@ pub spec fn went_well(poll: Poll) -> Bool {
   poll.echo.verdict() is :good and poll.reply is :good(_)
 }
 
-// Findings come in the order of their first polls. A healthy bicycle has none.
-pub fn diagnose(polls: [Poll]) -> List<Finding> {
+// Findings come in the order of their first polls. A healthy bicycle has none. `last_part` is the
+// farthest part that was plugged in.
+pub fn diagnose(polls: [Poll], last_part: Part = :light) -> List<Finding> {
   // No part is blamed, for silence or anything else, if any echo failed.
   claim every finding in result {
     if finding.cause is :part(_, _) {
@@ -149,7 +151,7 @@ pub fn diagnose(polls: [Poll]) -> List<Finding> {
   }
 
   // The run's other polls don't contradict a finding.
-  claim every finding in result { fits_run(finding.cause, polls) }
+  claim every finding in result { fits_run(finding.cause, polls, last_part) }
 
   // A short can delay a rise. So if there's one, a poll that had any rise within the limit is no
   // evidence of slow edges.
@@ -164,10 +166,10 @@ pub fn diagnose(polls: [Poll]) -> List<Finding> {
   // A bicycle is called healthy exactly when every poll went well.
   claim result.is_empty() == every poll in polls { went_well(poll) }
 
-  overview = Overview(polls)
+  overview = Overview(polls, last_part)
   var findings = List<Finding>()
   for index, poll in polls {
-    invariant every finding in findings { fits_run(finding.cause, polls) }
+    invariant every finding in findings { fits_run(finding.cause, polls, last_part) }
     invariant every finding in findings { finding.cited.size > 0 }
     invariant every earlier in 0..index {
       went_well(polls[earlier]) or any finding in findings { finding.cited.has(earlier) }
@@ -179,13 +181,13 @@ pub fn diagnose(polls: [Poll]) -> List<Finding> {
     }
 
     cause = overview.explain(poll) else continue
-    proof cause_is_right(overview, polls, index)
+    proof cause_is_right(overview, polls, last_part, index)
 
     // Of the findings so far, only one with this cause has to cite this poll.
     prove every finding in findings {
       counts_toward(poll, finding.cause, polls) == (finding.cause == cause)
     } by {
-      cause_is_unique(polls, poll, cause, finding.cause)
+      cause_is_unique(polls, last_part, poll, cause, finding.cause)
     }
 
     prove every earlier in 0..index {
@@ -194,7 +196,7 @@ pub fn diagnose(polls: [Poll]) -> List<Finding> {
       }
     } by {
       if findings.first_where(finding => finding.cited.has(earlier)) is some(citing) {
-        cause_is_unique(polls, polls[earlier], cause, citing.cause)
+        cause_is_unique(polls, last_part, polls[earlier], cause, citing.cause)
       }
     }
 
@@ -211,7 +213,7 @@ pub fn diagnose(polls: [Poll]) -> List<Finding> {
     }
   } by {
     // A poll that two findings cited would count toward two causes.
-    cause_is_unique(polls, polls[index], findings[earlier].cause, findings[later].cause)
+    cause_is_unique(polls, last_part, polls[index], findings[earlier].cause, findings[later].cause)
   }
 
   findings
@@ -227,13 +229,13 @@ type Overview {
   overlapping: List<Part>,
 }
 
-fn Overview.new(polls: [Poll]) -> Overview {
+fn Overview.new(polls: [Poll], last_part: Part) -> Overview {
   Overview {
     has_failed_echo: polls.any(poll => poll.echo.verdict() is not :good),
     has_short: polls.any(poll => poll.echo.verdict() is :stuck_low | :stuck_high | :erratic),
     is_always_low: polls.all(poll => poll.echo.verdict() is :stuck_low),
     is_always_high: polls.all(poll => poll.echo.verdict() is :stuck_high),
-    cut_before: find_cut(polls),
+    cut_before: find_cut(polls, last_part),
     overlapping: Part.all.filter(part => is_mostly_overlapped(part, polls)),
   }
 }
@@ -245,9 +247,10 @@ fn is_mostly_overlapped(part: Part, polls: [Poll]) -> Bool {
 }
 
 // If the last two or more parts on the cable never answer, one cut is likelier than several deaths.
-fn find_cut(polls: [Poll]) -> Part? {
-  claim (result is not none) == is_silent_from(Int(Part.display), polls)
-  claim if result is some(first) { is_cut_before(first, polls) }
+fn find_cut(polls: [Poll], last_part: Part) -> Part? {
+  claim (result is not none)
+    == (last_part is not :battery and is_silent_from(Int(last_part) - 1, polls))
+  claim if result is some(first) { is_cut_before(first, polls, last_part) }
 
   var reached = 0
   for index, poll in polls {
@@ -256,7 +259,7 @@ fn find_cut(polls: [Poll]) -> Part? {
     if poll.reply is not :silence { reached = max(reached, Int(poll.part) + 1) }
   }
 
-  if reached + 2 <= Part.all.size { Part.all[reached] } else { none }
+  if reached < Int(last_part) { Part.all[reached] } else { none }
 }
 
 // Returns none for a poll that went well.
@@ -290,14 +293,14 @@ fn Overview.explain_reply(self, poll: Poll) -> Cause? {
   :part(poll.part, fault)
 }
 
-proof fn cause_is_right(overview: Overview, polls: [Poll], index: Int) {
-  require 0 <= index < polls.size and overview == Overview(polls)
+proof fn cause_is_right(overview: Overview, polls: [Poll], last_part: Part, index: Int) {
+  require 0 <= index < polls.size and overview == Overview(polls, last_part)
   claim if overview.explain(polls[index]) is some(cause) {
-    fits_run(cause, polls) and counts_toward(polls[index], cause, polls)
+    fits_run(cause, polls, last_part) and counts_toward(polls[index], cause, polls)
   }
 }
 
-proof fn cause_is_unique(polls: [Poll], poll: Poll, one: Cause, other: Cause) {
-  require fits_run(one, polls) and fits_run(other, polls)
+proof fn cause_is_unique(polls: [Poll], last_part: Part, poll: Poll, one: Cause, other: Cause) {
+  require fits_run(one, polls, last_part) and fits_run(other, polls, last_part)
   claim if counts_toward(poll, one, polls) and counts_toward(poll, other, polls) { one == other }
 }

@@ -4,12 +4,12 @@ import ./bike/node { Defect }
 import ./decoder { Misfit }
 import ./wire { Wire }
 
-fn findings_of(setup: Setup, rounds: Int = 8) -> List<Finding> {
-  with Wire = Bike(setup) { diagnose(tester.survey(rounds)) }
+fn findings_of(setup: Setup, rounds: Int = 8, last_part: Part = :light) -> List<Finding> {
+  with Wire = Bike(setup, last_part) { diagnose(tester.survey(rounds, last_part), last_part) }
 }
 
-fn causes_of(setup: Setup, rounds: Int = 8) -> List<Cause> {
-  findings_of(setup, rounds).map(finding => finding.cause)
+fn causes_of(setup: Setup, rounds: Int = 8, last_part: Part = :light) -> List<Cause> {
+  findings_of(setup, rounds, last_part).map(finding => finding.cause)
 }
 
 test "a sound bicycle has no findings" (seed: Int) { expect causes_of(Setup { seed }) == [] }
@@ -74,6 +74,27 @@ test "a cut is placed, unless only the last part is beyond it" (part: Part) {
 test "a dead part on the near side of a cut is still blamed" {
   expect causes_of(Setup { cut_before: :display, defects: [(:battery, :dead)] })
     == [:part(:battery, :silent), :cut_before(:display)]
+}
+
+test "a cut takes two silent parts at the end of those that are plugged in" {
+  setup = Setup { defects: [(:motor, :dead), (:pedals, :dead)] }
+  expect causes_of(setup, last_part: :display) == [:part(:motor, :silent), :part(:pedals, :silent)]
+  expect causes_of(setup, last_part: :pedals) == [:cut_before(:motor)]
+  expect causes_of(setup, last_part: :motor) == [:part(:motor, :silent)]
+}
+
+test "a chafed stretch is found in one round exactly when it's plugged in" (
+  seed: Int,
+  rail: Rail,
+  short_stretch: Part,
+  last_part: Part,
+) {
+  causes = causes_of(Setup { seed, short: :chafed(rail), short_stretch }, 1, last_part)
+  if Int(short_stretch) <= Int(last_part) {
+    expect causes.filter(cause => cause is not :withheld) == [:wire(:passing_short)]
+  } else {
+    expect causes == []
+  }
 }
 
 table Trouble   | defect: Defect? | fault: PartFault? {

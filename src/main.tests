@@ -44,6 +44,8 @@ test "a wrong command line is refused" with scenarios {
     ("--short ground@motor --chafe supply@light", "--short and --chafe can't be used together"),
     ("--short frame", "--short has to be one of ground, supply"),
     ("--chafe frame@motor", "--chafe has to be one of ground, supply"),
+    ("--unplug battery", "--unplug: the battery can't be unplugged"),
+    ("--unplug bell", "--unplug has to be one of battery, motor, pedals, display, light"),
     ("--rise slow", "--rise has to be an integer"),
     ("--rise 1001@motor", "--rise: must be from 1 to 1000"),
     ("--rounds 3@motor", "--rounds has to be an integer"),
@@ -209,5 +211,44 @@ test "a rise that a short nudged past the limit is cited for the short" with sce
     run = run_command("--log --chafe ground --rise 10 --seed 714")
     expect run.stdout.contains("echo SLOW") and not run.stdout.contains("rises too slowly")
     reader.expect_report_fits_log(run.stdout, run.exit_code)
+  })
+}
+
+test "faults that are unplugged leave the rest healthy" with scenarios {
+  arguments = "--short ground@display --twin display --unplug display --rounds 1"
+  expected = """
+    wire     3 of 3 echoes good
+    battery  1 of 1 replies good, 19,970 to 20,084 bit/s
+    motor    1 of 1 replies good, 19,910 to 20,053 bit/s
+    pedals   1 of 1 replies good, 19,994 to 20,065 bit/s
+    display  unplugged
+    light    unplugged
+
+    HEALTHY as far as the pedals: every echo and every reply was good.
+    """
+  with_tool(() => {
+    expect run_command(arguments) == CommandResult { exit_code: 0, stdout: "{expected}\n" }
+  })
+}
+
+test "the last part on the cable is the last that's plugged in" with scenarios {
+  arguments = "--dead battery --unplug motor"
+  expected = """
+    wire     8 of 8 echoes good
+    battery  0 of 8 replies good
+    motor    unplugged
+    pedals   unplugged
+    display  unplugged
+    light    unplugged
+
+    FAULT: no reply from the battery, though the tester's echo is good.
+      It's last on the cable, so check that stretch as well as the battery.
+      Evidence, from 8 polls: #1, #2, #3, #4, #5, #6, #7, #8
+        #1   battery  echo good, rise 2.0 us | NO REPLY
+        #2   battery  echo good, rise 2.0 us | NO REPLY
+        #3   battery  echo good, rise 2.0 us | NO REPLY
+    """
+  with_tool(() => {
+    expect run_command(arguments) == CommandResult { exit_code: 1, stdout: "{expected}\n" }
   })
 }

@@ -11,15 +11,18 @@ type Rounds = Int where it >= 1, "must be at least 1"
 // A wire that takes much longer to rise can't be told from one that's shorted to ground.
 type RiseMicros = Int where 1 <= it <= 1000, "must be from 1 to 1000"
 
+type Unpluggable = Part where it is not :battery, "the battery can't be unplugged"
+
 // Polls a simulated electric bicycle's parts over one wire, and says what's wrong and why.
 // The bicycle is sound unless options plant faults in it, which the tester isn't told about.
 // A PART is battery, motor, pedals, display or light, which is their order along the cable.
 // The cable has five stretches, each named for the part that it leads to. --short, --chafe and
 // --rise may name theirs, as in --short ground@display. The default is the battery's.
-// A cut lies at its stretch's far end, and a fault beyond it has no effect.
+// A cut lies at its stretch's far end, and a fault that's beyond it or unplugged has no effect.
 pub data Options {
   log: Bool,                          // print every poll
   rounds: Rounds = 8,                 // poll each part this many times
+  unplug: Unpluggable?,               // take off a part (not the battery), its stretch and the rest
   seed: Int = 1,                      // choose the bicycle's clocks and luck
   short: Rail?,                       // short the wire to a rail
   chafe: Rail?,                       // let the wire touch a rail now and then
@@ -34,6 +37,7 @@ pub data Options {
 } where short is none or chafe is none, "--short and --chafe can't be used together"
 
 pub Options is cli.Cli {
+  unplug as "--unplug PART",
   short as "--short RAIL",
   chafe as "--chafe RAIL",
   rise as "--rise MICROSECONDS",
@@ -51,6 +55,12 @@ pub fn parse(words: [Str]) -> (Options, Setup) {
   (plain_words, places) = split_places(words)
   chosen = cli.parse<Options>("bikebus", plain_words)
   (chosen, chosen.setup(places))
+}
+
+// The farthest part that's plugged in.
+pub fn Options.last_part(self) -> Part {
+  unplugged = @unplug else return :light
+  unplugged.previous() else panic("the battery can't be unplugged")
 }
 
 // What follows the @ in an option's value, by the option's name.

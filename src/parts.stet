@@ -8,3 +8,8 @@ pub table Part | address: Address | unit: Str {
   display      | 4                | "km"
   light        | 5                | "mA"
 }
+
+// The next part toward the tester.
+pub fn Part.previous(self) -> Part? { Part.all.get(Int(self) - 1) }
+
+pub fn Part.is_beyond(self, other: Part) -> Bool { Int(self) > Int(other) }

@@ -11,39 +11,43 @@ const min_firm_polls = 3
 const max_quoted_polls = 3
 const max_listed_series = 8
 
-pub fn lines(polls: [Poll], findings: [Finding]) -> List<Text> {
+pub fn lines(polls: [Poll], findings: [Finding], last_part: Part = :light) -> List<Text> {
   // A line starts with HEALTHY exactly when there are no findings.
   claim says_healthy(result) == findings.is_empty()
 
   // After the summary comes a paragraph for each finding, and nothing else.
   spec ordered = findings.sorted_by(finding => urgency(finding.cause))
   claim findings.is_empty()
-    or (result.size >= 6 and result[6..] == ordered.flat_map(finding => paragraph(finding, polls)))
+    or (result.size >= 6
+      and result[6..] == ordered.flat_map(finding => paragraph(finding, polls, last_part)))
 
-  var output = summary(polls)
+  var output = summary(polls, last_part)
   if findings.is_empty() {
-    output.append(["", "HEALTHY: every echo and every reply was good."])
+    extent = if last_part is :light { "" } else { " as far as the {last_part.name}" }
+    output.append(["", "HEALTHY{extent}: every echo and every reply was good."])
   }
 
   by_urgency = findings.sorted_by(finding => urgency(finding.cause))
-  output + by_urgency.flat_map(finding => paragraph(finding, polls))
+  output + by_urgency.flat_map(finding => paragraph(finding, polls, last_part))
 }
 
 spec fn says_healthy(output: [Text]) -> Bool {
   any line in output { line.starts_with("HEALTHY") }
 }
 
-fn summary(polls: [Poll]) -> List<Text> {
+fn summary(polls: [Poll], last_part: Part) -> List<Text> {
   claim result.size == 6 and not says_healthy(result)
 
   good_echoes = polls.count(poll => poll.echo.verdict() is :good)
   var output: List<Text> = ["wire     {good_echoes} of {polls.size} echoes good"]
-  for part in Part.all { output.push(part_summary(part, polls)) }
+  for part in Part.all { output.push(part_summary(part, polls, last_part)) }
   output
 }
 
-fn part_summary(part: Part, polls: [Poll]) -> Text {
+fn part_summary(part: Part, polls: [Poll], last_part: Part) -> Text {
   claim not result.starts_with("HEALTHY")
+
+  if part.is_beyond(last_part) { return "{part.name.pad_end(8)} unplugged" }
 
   var asked = 0, good = 0, rates = List<Int>()
   for poll in polls {
@@ -63,7 +67,7 @@ fn part_summary(part: Part, polls: [Poll]) -> Text {
   line
 }
 
-fn paragraph(finding: Finding, polls: [Poll]) -> List<Text> {
+fn paragraph(finding: Finding, polls: [Poll], last_part: Part) -> List<Text> {
   spec count = finding.cited.size
   claim result.size == 4 + min(count, 3) and not says_healthy(result)
 
@@ -87,7 +91,7 @@ fn paragraph(finding: Finding, polls: [Poll]) -> List<Text> {
   next_step = if is_doubtful(finding) {
     "That's too few polls to be sure. Test again with more --rounds."
   } else {
-    advice(finding.cause)
+    advice(finding.cause, last_part)
   }
 
   var output: List<Text> = [
@@ -138,14 +142,21 @@ fn headline(cause: Cause) -> Text {
   }
 }
 
-table advice(cause: Cause) -> Str {
+fn advice(cause: Cause, last_part: Part) -> Text {
+  if cause == :part(last_part, :silent) {
+    return "It's last on the cable, so check that stretch as well as the {last_part.name}."
+  }
+
+  usual_advice(cause)
+}
+
+table usual_advice(cause: Cause) -> Str {
   :wire(:short_to_ground) => "Look for a pinched cable, then unplug the parts one by one."
   :wire(:short_to_supply) => "Look for a bent pin in a plug, then unplug the parts one by one."
   :wire(:passing_short)   => "Look for chafing where the cable bends or enters the frame."
   :wire(:slow_edges)      => "Look for water or corrosion in the plugs, or a weak pull-up."
   :cut_before(:battery)   => "Check the tester's plug, and that the battery is switched on."
   :cut_before(_)          => "Check the cable and plugs just before that part."
-  :part(:light, :silent)  => "It's last on the cable, so check that stretch as well as the light."
   :part(_, :silent)       => "Check its plug and its power, then replace it."
   :part(_, :wrong_rate)   => "Its clock isn't holding its calibration. Replace it."
   :part(_, :collision)    => "Look for a spare or an add-on that was given the same address."

@@ -73,5 +73,6 @@ test "a part's summary spans its own rates, wrong ones included" {
     poll_of(:motor, :wrong_rate(Answer { message, first_rate: 24_000, last_rate: 21_000 })),
     poll_of(:motor, :silence),
   ]
-  expect part_summary(:motor, polls) == "motor    1 of 3 replies good, 19,000 to 24,000 bit/s"
+  expect part_summary(:motor, polls, :light)
+    == "motor    1 of 3 replies good, 19,000 to 24,000 bit/s"
 }

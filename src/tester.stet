@@ -25,22 +25,23 @@ pub data Poll { part: Part, echo: Echo, reply: Reply }
 // A wire that never goes quiet mustn't hang the tester. The slowest reply takes under this long.
 const max_reply_time = 200 * timing.nominal_bit
 
-// Polls every part in turn, `rounds` times over.
-pub fn survey(rounds: Int) -> List<Poll> {
+// Polls every part as far as `last_part` in turn, `rounds` times over.
+pub fn survey(rounds: Int, last_part: Part = :light) -> List<Poll> {
   // No part is passed over, and there's a result for each poll.
-  claim result.size == 5 * max(rounds, 0) and poll.calls.size == result.size
-  claim every index, polled in result { Int(polled.part) == index % 5 }
+  spec part_count = Int(last_part) + 1
+  claim result.size == part_count * max(rounds, 0) and poll.calls.size == result.size
+  claim every index, polled in result { Int(polled.part) == index % part_count }
 
   // Each result is just what its poll returned.
   claim every index, call in poll.calls { call.result == result[index] }
 
   var polls = List<Poll>()
   for round in 0..rounds {
-    invariant polls.size == 5 * round and poll.calls.size == polls.size
+    invariant polls.size == part_count * round and poll.calls.size == polls.size
     invariant every index, call in poll.calls { call.result == polls[index] }
 
-    for part in Part.all {
-      polls.push(poll(part, ends_run: round == rounds - 1 and part == Part.all.last()))
+    for part in Part.all[..Int(last_part) + 1] {
+      polls.push(poll(part, ends_run: round == rounds - 1 and part == last_part))
     }
   }
 

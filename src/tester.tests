@@ -225,3 +225,11 @@ test "a poll ends, with a failed echo, on a wire that's only noise" (gaps: Gaps)
     expect Wire.now() < 20 * timing.millisecond
   }
 }
+
+test "unplugging a part leaves the clocks and luck that a cut before it does" (seed: Int) {
+  (last_part, next): (Part, Part) = each((:battery, :motor), (:display, :light))
+  setup = Setup { seed, short: :chafed(:ground), twins: [:motor, :light] }
+  unplugged = with Wire = Bike(setup, last_part) { survey(3, last_part) }
+  cut = with Wire = Bike(Setup { ..setup, cut_before: next }) { survey(3, last_part) }
+  expect unplugged == cut
+}

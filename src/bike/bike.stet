@@ -20,8 +20,9 @@ pub data Setup {
 }
 
 // Whether a fault on a stretch reaches the tester. A cut lies at its own stretch's far end.
-fn Setup.is_connected(self, stretch: Part) -> Bool {
-  Int(stretch) <= Int(@cut_before else Part.light)
+fn Setup.is_connected(self, stretch: Part, last_part: Part) -> Bool {
+  if @cut_before is some(cut) and stretch.is_beyond(cut) { return false }
+  not stretch.is_beyond(last_part)
 }
 
 table reading_of(part: Part) -> u16 {
@@ -38,10 +39,11 @@ pub fn message_of(part: Part) -> Message {
 
 pub type Bike { cable: Cable, nodes: List<Node>, time: Int = 0, is_tester_pulling: Bool = false }
 
-pub fn Bike.new(setup: Setup) -> Bike {
+// Everything beyond `last_part` is unplugged.
+pub fn Bike.new(setup: Setup, last_part: Part = :light) -> Bike {
   var rng = random.new(setup.seed), nodes = List<Node>()
   for part in Part.all {
-    if setup.cut_before == part { break }
+    if setup.cut_before == part or part.is_beyond(last_part) { break }
     message = message_of(part)
     defects = setup.defects.filter(((owner, _)) => owner == part).map(((_, defect)) => defect)
     nodes.push(Node(part.address, message, defects, random.new(rng.next())))
@@ -51,8 +53,13 @@ pub fn Bike.new(setup: Setup) -> Bike {
     }
   }
 
-  rise = if setup.is_connected(setup.rise_stretch) { setup.rise } else { cable.sound_rise }
-  short = if setup.is_connected(setup.short_stretch) { setup.short } else { none }
+  rise = if setup.is_connected(setup.rise_stretch, last_part) {
+    setup.rise
+  } else {
+    cable.sound_rise
+  }
+
+  short = if setup.is_connected(setup.short_stretch, last_part) { setup.short } else { none }
   Bike { cable: Cable(rise, short, rng), nodes }
 }
 
