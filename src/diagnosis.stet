@@ -94,13 +94,17 @@ spec fn counts_toward(poll: Poll, cause: Cause, polls: [Poll]) -> Bool {
     }
 }
 
-// Whether a finding's citations are right, for the polls before `end`.
-spec fn cites_exactly(finding: Finding, polls: [Poll], end: Int) -> Bool {
-  (every at in 1..finding.cited.size { finding.cited[at - 1] < finding.cited[at] })
-    and (every index in finding.cited { 0 <= index < end })
+// Whether a finding's citations are right.
+spec fn cites_exactly(finding: Finding, polls: [Poll]) -> Bool {
+  is_ascending(finding.cited)
+    and (every index in finding.cited { 0 <= index < polls.size })
     and every index, poll in polls {
-      index >= end or finding.cited.has(index) == counts_toward(poll, finding.cause, polls)
+      finding.cited.has(index) == counts_toward(poll, finding.cause, polls)
     }
+}
+
+spec fn is_ascending(numbers: [Int]) -> Bool {
+  every at in 1..numbers.size { numbers[at - 1] < numbers[at] }
 }
 
 spec fn is_mostly_out_of_step(part: Part, polls: [Poll]) -> Bool {
@@ -135,7 +139,7 @@ pub fn diagnose(polls: [Poll], last_part: Part = :light) -> List<Finding> {
 
   // A finding cites all the polls that count toward it and no others, in order and once each. So
   // their number, which tells a fault from a suspicion, is neither padded nor cut short.
-  claim every finding in result { cites_exactly(finding, polls, polls.size) }
+  claim every finding in result { cites_exactly(finding, polls) }
 
   // No cause is split into two findings, and no poll is cited by two.
   claim every later in 0..result.size {
@@ -166,40 +170,48 @@ pub fn diagnose(polls: [Poll], last_part: Part = :light) -> List<Finding> {
   // A bicycle is called healthy exactly when every poll went well.
   claim result.is_empty() == every poll in polls { went_well(poll) }
 
-  overview = Overview(polls, last_part)
-  var findings = List<Finding>()
-  for index, poll in polls {
-    invariant every finding in findings { fits_run(finding.cause, polls, last_part) }
-    invariant every finding in findings { finding.cited.size > 0 }
-    invariant every earlier in 0..index {
-      went_well(polls[earlier]) or any finding in findings { finding.cited.has(earlier) }
+  causes = explain_each(polls, last_part)
+  findings = gather(causes)
+
+  // Of the findings, only the one with a poll's own cause has to cite it.
+  prove every finding in findings {
+    every index, poll in polls {
+      counts_toward(poll, finding.cause, polls) == (causes[index] == finding.cause)
     }
-
-    invariant every finding in findings { cites_exactly(finding, polls, index) }
-    invariant every later in 0..findings.size {
-      every earlier in 0..later { findings[earlier].cause != findings[later].cause }
-    }
-
-    cause = overview.explain(poll) else continue
-    proof cause_is_right(overview, polls, last_part, index)
-
-    // Of the findings so far, only one with this cause has to cite this poll.
-    prove every finding in findings {
-      counts_toward(poll, finding.cause, polls) == (finding.cause == cause)
-    } by {
+  } by {
+    if causes[index] is some(cause) {
       cause_is_unique(polls, last_part, poll, cause, finding.cause)
     }
+  }
 
-    prove every earlier in 0..index {
-      if counts_toward(polls[earlier], cause, polls) {
-        any finding in findings { finding.cause == cause }
-      }
-    } by {
-      if findings.first_where(finding => finding.cited.has(earlier)) is some(citing) {
-        cause_is_unique(polls, last_part, polls[earlier], cause, citing.cause)
-      }
+  findings
+}
+
+// The cause of each of a run's polls, which is none for a poll that went well.
+fn explain_each(polls: [Poll], last_part: Part) -> List<Cause?> {
+  claim result.size == polls.size
+  claim every index, poll in polls {
+    match result[index] {
+      some(cause) => fits_run(cause, polls, last_part) and counts_toward(poll, cause, polls)
+      none => went_well(poll)
     }
+  } by {
+    cause_is_right(Overview(polls, last_part), polls, last_part, index)
+  }
 
+  overview = Overview(polls, last_part)
+  polls.map(poll => overview.explain(poll))
+}
+
+// Makes one finding for each cause, in the order of their first polls.
+fn gather(causes: [Cause?]) -> List<Finding> {
+  claim is_gathered(result, causes, causes.size)
+
+  var findings = List<Finding>()
+  for index, explained in causes {
+    invariant is_gathered(findings, causes, index)
+
+    cause = explained else continue
     if findings.find_where(finding => finding.cause == cause) is some(known) {
       findings[known].cited.push(index)
     } else {
@@ -207,16 +219,29 @@ pub fn diagnose(polls: [Poll], last_part: Part = :light) -> List<Finding> {
     }
   }
 
-  prove every later in 0..findings.size {
-    every earlier in 0..later {
-      every index in findings[earlier].cited { not findings[later].cited.has(index) }
-    }
-  } by {
-    // A poll that two findings cited would count toward two causes.
-    cause_is_unique(polls, last_part, polls[index], findings[earlier].cause, findings[later].cause)
-  }
-
   findings
+}
+
+// Whether each poll before `end` is cited once, by the only finding that has its cause.
+spec fn is_gathered(findings: [Finding], causes: [Cause?], end: Int) -> Bool {
+  has_distinct_causes(findings)
+    and (every finding in findings {
+      finding.cited.size > 0
+        and is_ascending(finding.cited)
+        and every index in finding.cited { 0 <= index < end }
+    })
+    and every index, cause in causes {
+      if index < end {
+        (cause is none or any finding in findings { finding.cause == cause })
+          and every finding in findings { finding.cited.has(index) == (finding.cause == cause) }
+      }
+    }
+}
+
+spec fn has_distinct_causes(findings: [Finding]) -> Bool {
+  every later in 0..findings.size {
+    every earlier in 0..later { findings[earlier].cause != findings[later].cause }
+  }
 }
 
 // What only the whole run can show.
