@@ -256,7 +256,7 @@ type Overview {
 
 fn Overview.new(polls: [Poll], last_part: Part) -> Overview {
   Overview {
-    has_failed_echo: polls.any(poll => poll.echo.verdict() is not :good),
+    has_failed_echo: tester.has_failed_echo(polls),
     has_short: polls.any(poll => poll.echo.verdict() is :stuck_low | :stuck_high | :erratic),
     is_always_low: polls.all(poll => poll.echo.verdict() is :stuck_low),
     is_always_high: polls.all(poll => poll.echo.verdict() is :stuck_high),

@@ -22,6 +22,10 @@ pub type Reply =
 
 pub data Poll { part: Part, echo: Echo, reply: Reply }
 
+pub fn has_failed_echo(polls: [Poll]) -> Bool {
+  polls.any(each => each.echo.verdict() is not :good)
+}
+
 // A wire that never goes quiet mustn't hang the tester. The slowest reply takes under this long.
 const max_reply_time = 200 * timing.nominal_bit
 

@@ -1,0 +1,71 @@
+import ./bike/bike { Setup }
+import ./bike/cable { Short }
+import ./bike/node { Defect }
+
+fn search_of(setup: Setup) -> Search {
+  bicycle = Stand(setup, 1)
+  search(bicycle, :light, bicycle.run(:light))
+}
+
+test "a search stops at the first clean run" {
+  found = search_of(Setup { short: :solid(:ground), short_stretch: :display })
+  expect found.runs == [
+    Run { last_part: :light, start: 0, end: 5 },
+    Run { last_part: :display, start: 5, end: 9 },
+    Run { last_part: :pedals, start: 9, end: 12 },
+  ]
+  expect found.place()
+    == Place { stretch: :display, failed_with: [5, 6, 7, 8], good_without: [9, 10, 11] }
+}
+
+test "with no clean run, the place is the battery's stretch" {
+  expect search_of(Setup { rise: 40_000 }).place()
+    == Place { stretch: :battery, failed_with: [14], good_without: [] }
+}
+
+test "only the echoes that failed are cited against a stretch" {
+  chafed = Setup { seed: 4, short: :chafed(:ground), short_stretch: :light }
+  expect search_of(Setup { ..chafed, defects: [(:motor, :garbled)] }).place()
+    == Place { stretch: :light, failed_with: [2, 3, 4], good_without: [5, 6, 7, 8] }
+}
+
+type Micros = Int where 1 <= it <= 1000
+type FewRounds = Int where 1 <= it <= 3
+
+test "the place is that of the nearest fault that was planted to spoil the echo" (
+  seed: Int,
+  rounds: FewRounds,
+  short: (Short?, Part),
+  rise: (Micros, Part),
+  cut_before: Part?,
+  last_part: Part,
+  twins: List<Part>,
+  defects: List<(Part, Defect)>,
+) {
+  var faulty = List<Part>()
+  if short.0 is not none { faulty.push(short.1) }
+  if rise.0 > 10 { faulty.push(rise.1) }
+  faulty.retain(stretch => Int(stretch) <= min(Int(last_part), Int(cut_before else Part.light)))
+
+  setup = Setup {
+    seed,
+    rise: 1_000 * rise.0,
+    rise_stretch: rise.1,
+    short: short.0,
+    short_stretch: short.1,
+    cut_before,
+    twins,
+    defects,
+  }
+
+  bicycle = Stand(setup, rounds)
+  polls = bicycle.run(last_part)
+  expect has_failed_echo(polls) == not faulty.is_empty()
+
+  nearest = faulty.min_by(stretch => Int(stretch)) else return
+  found = search(bicycle, last_part, polls)
+  expect found.place().stretch == nearest
+  for run in found.runs {
+    expect found.polls_of(run) == Stand(setup, rounds).run(run.last_part)
+  }
+}

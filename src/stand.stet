@@ -1,0 +1,23 @@
+// The repair stand, where the bicycle is plugged in for each run. What's wrong with it is private
+// to this module, so whoever asks for a run can go only by its polls.
+import ./bike/bike { Bike, Setup }
+import ./parts { Part }
+import ./tester { Poll }
+import ./wire { Wire }
+
+pub type Stand { setup: Setup, pub readonly rounds: Int }
+
+pub fn Stand.new(take setup: Setup, rounds: Int) -> Stand { Stand { setup, rounds } }
+
+// Unplugs everything beyond `last_part`, and polls the rest. Each run starts with a new Bike, so
+// that it's the same whichever runs came before it.
+pub fn Stand.run(self, last_part: Part) -> List<Poll> {
+  claim tester.survey.calls.size == 1
+  claim every tester.survey(rounds, last) returned polls {
+    rounds == @rounds and last == last_part and polls == result
+  }
+
+  claim every poll in result { Int(poll.part) <= Int(last_part) }
+
+  with Wire = Bike(@setup, last_part) { tester.survey(@rounds, last_part) }
+}
