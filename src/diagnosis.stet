@@ -1,5 +1,6 @@
 // Decides what's wrong with a bicycle, from its polls alone. Each poll that went wrong is put down
 // to one cause, and a finding is a cause together with its polls.
+import ./locate { Search }
 import ./parts { Part }
 import ./tester { Poll }
 
@@ -14,6 +15,10 @@ pub type Cause =
 
 // `cited` holds indexes into the list of polls.
 pub data Finding { cause: Cause, cited: List<Int> }
+
+// How the polls were taken. A single run says nothing of the cable beyond the parts that answer.
+// But a search felt a fault through every stretch of its clean run, so none of those is cut.
+pub type Procedure = single_run(last_part: Part) | search
 
 // Whether a poll, taken by itself, is evidence for a cause.
 spec fn supports(poll: Poll, cause: Cause) -> Bool {
@@ -35,19 +40,22 @@ spec fn supports(poll: Poll, cause: Cause) -> Bool {
 }
 
 // What a cause needs of the run as a whole.
-spec fn fits_run(cause: Cause, polls: [Poll], last_part: Part) -> Bool {
+spec fn fits_run(cause: Cause, polls: [Poll], procedure: Procedure) -> Bool {
   match cause {
     :wire(:short_to_ground) => never_moved(polls, false)
     :wire(:short_to_supply) => never_moved(polls, true)
     :wire(:passing_short) =>
       has_short(polls) and not never_moved(polls, false) and not never_moved(polls, true)
     :wire(:slow_edges) => true
-    :cut_before(first) => has_good_echoes(polls) and is_cut_before(first, polls, last_part)
+    :cut_before(first) => has_good_echoes(polls)
+      and procedure is :single_run(last_part)
+      and is_cut_before(first, polls, last_part)
     :withheld => not has_good_echoes(polls)
     :part(part, fault) => has_good_echoes(polls) and match fault {
       // A cut wouldn't explain it.
-      :silent =>
-        last_part is :battery or not is_silent_from(min(Int(part), Int(last_part) - 1), polls)
+      :silent => procedure is not :single_run(last_part)
+        or last_part is :battery
+        or not is_silent_from(min(Int(part), Int(last_part) - 1), polls)
       :collision => any poll in polls { poll.part == part and poll.reply is :overlapped(_) }
       :wrong_rate | :garbled => true
     }
@@ -155,7 +163,7 @@ pub fn diagnose(polls: [Poll], last_part: Part = :light) -> List<Finding> {
   }
 
   // The run's other polls don't contradict a finding.
-  claim every finding in result { fits_run(finding.cause, polls, last_part) }
+  claim every finding in result { fits_run(finding.cause, polls, :single_run(last_part)) }
 
   // A short can delay a rise. So if there's one, a poll that had any rise within the limit is no
   // evidence of slow edges.
@@ -170,7 +178,7 @@ pub fn diagnose(polls: [Poll], last_part: Part = :light) -> List<Finding> {
   // A bicycle is called healthy exactly when every poll went well.
   claim result.is_empty() == every poll in polls { went_well(poll) }
 
-  causes = explain_each(polls, last_part)
+  causes = explain_each(polls, :single_run(last_part))
   findings = gather(causes)
 
   // Of the findings, only the one with a poll's own cause has to cite it.
@@ -180,26 +188,33 @@ pub fn diagnose(polls: [Poll], last_part: Part = :light) -> List<Finding> {
     }
   } by {
     if causes[index] is some(cause) {
-      cause_is_unique(polls, last_part, poll, cause, finding.cause)
+      cause_is_unique(polls, :single_run(last_part), poll, cause, finding.cause)
     }
   }
 
   findings
 }
 
+// Judges each run by itself, and joins the findings that have the same cause.
+pub fn diagnose_search(search: Search) -> List<Finding> {
+  var causes = List<Cause?>()
+  for run in search.runs { causes.append(explain_each(search.polls_of(run), :search)) }
+  gather(causes)
+}
+
 // The cause of each of a run's polls, which is none for a poll that went well.
-fn explain_each(polls: [Poll], last_part: Part) -> List<Cause?> {
+fn explain_each(polls: [Poll], procedure: Procedure) -> List<Cause?> {
   claim result.size == polls.size
   claim every index, poll in polls {
     match result[index] {
-      some(cause) => fits_run(cause, polls, last_part) and counts_toward(poll, cause, polls)
+      some(cause) => fits_run(cause, polls, procedure) and counts_toward(poll, cause, polls)
       none => went_well(poll)
     }
   } by {
-    cause_is_right(Overview(polls, last_part), polls, last_part, index)
+    cause_is_right(Overview(polls, procedure), polls, procedure, index)
   }
 
-  overview = Overview(polls, last_part)
+  overview = Overview(polls, procedure)
   polls.map(poll => overview.explain(poll))
 }
 
@@ -254,13 +269,13 @@ type Overview {
   overlapping: List<Part>,
 }
 
-fn Overview.new(polls: [Poll], last_part: Part) -> Overview {
+fn Overview.new(polls: [Poll], procedure: Procedure) -> Overview {
   Overview {
     has_failed_echo: tester.has_failed_echo(polls),
     has_short: polls.any(poll => poll.echo.verdict() is :stuck_low | :stuck_high | :erratic),
     is_always_low: polls.all(poll => poll.echo.verdict() is :stuck_low),
     is_always_high: polls.all(poll => poll.echo.verdict() is :stuck_high),
-    cut_before: find_cut(polls, last_part),
+    cut_before: if procedure is :single_run(last_part) { find_cut(polls, last_part) } else { none },
     overlapping: Part.all.filter(part => is_mostly_overlapped(part, polls)),
   }
 }
@@ -318,14 +333,20 @@ fn Overview.explain_reply(self, poll: Poll) -> Cause? {
   :part(poll.part, fault)
 }
 
-proof fn cause_is_right(overview: Overview, polls: [Poll], last_part: Part, index: Int) {
-  require 0 <= index < polls.size and overview == Overview(polls, last_part)
+proof fn cause_is_right(overview: Overview, polls: [Poll], procedure: Procedure, index: Int) {
+  require 0 <= index < polls.size and overview == Overview(polls, procedure)
   claim if overview.explain(polls[index]) is some(cause) {
-    fits_run(cause, polls, last_part) and counts_toward(polls[index], cause, polls)
+    fits_run(cause, polls, procedure) and counts_toward(polls[index], cause, polls)
   }
 }
 
-proof fn cause_is_unique(polls: [Poll], last_part: Part, poll: Poll, one: Cause, other: Cause) {
-  require fits_run(one, polls, last_part) and fits_run(other, polls, last_part)
+proof fn cause_is_unique(
+  polls: [Poll],
+  procedure: Procedure,
+  poll: Poll,
+  one: Cause,
+  other: Cause,
+) {
+  require fits_run(one, polls, procedure) and fits_run(other, polls, procedure)
   claim if counts_toward(poll, one, polls) and counts_toward(poll, other, polls) { one == other }
 }

@@ -2,6 +2,7 @@ import ./bike/bike { Bike, Setup }
 import ./bike/cable { Rail, Short }
 import ./bike/node { Defect }
 import ./decoder { Misfit }
+import ./stand { Stand }
 import ./wire { Wire }
 
 fn findings_of(setup: Setup, rounds: Int = 8, last_part: Part = :light) -> List<Finding> {
@@ -161,5 +162,28 @@ test "garbled replies count toward a collision only if more replies were out of 
   expect diagnose([garbled, overlapped, garbled]) == [
     Finding { cause: :part(:light, :garbled), cited: [0, 2] },
     Finding { cause: :part(:light, :collision), cited: [1] },
+  ]
+}
+
+// The findings of a search with one round in each run.
+fn search_findings(setup: Setup) -> List<Finding> {
+  bicycle = Stand(setup, 1)
+  diagnose_search(locate.search(bicycle, :light, bicycle.run(:light)))
+}
+
+test "a search judges each run by itself, and joins what they have in common" {
+  slow = Setup { rise: 40_000, rise_stretch: :pedals }
+  expect search_findings(Setup { ..slow, short: :solid(:ground), short_stretch: :light }) == [
+    Finding { cause: :wire(:short_to_ground), cited: [0, 1, 2, 3, 4] },
+    Finding { cause: :wire(:slow_edges), cited: [5, 6, 7, 8, 9, 10, 11] },
+  ]
+}
+
+test "a search's clean run blames its silent parts, and not a cut" {
+  dead = Setup { defects: [(:pedals, :dead), (:display, :dead)] }
+  expect search_findings(Setup { ..dead, short: :solid(:supply), short_stretch: :light }) == [
+    Finding { cause: :wire(:short_to_supply), cited: [0, 1, 2, 3, 4] },
+    Finding { cause: :part(:pedals, :silent), cited: [7] },
+    Finding { cause: :part(:display, :silent), cited: [8] },
   ]
 }
