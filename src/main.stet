@@ -1,31 +1,40 @@
 // bikebus: tests the single-wire bus of a simulated electric bicycle.
 import cli
 import io
-import ./bike/bike { Bike }
 import ./diagnosis
 import ./evidence
+import ./locate
 import ./options
 import ./report
-import ./tester
-import ./wire { Wire }
+import ./stand { Stand }
+import ./tester { Poll }
 
 fn main() -> u8 {
-  // A run exits with 0 if every poll went well, and otherwise with 1.
-  claim tester.survey.calls.size <= 1
+  // It exits with 0 if every poll went well, and otherwise with 1.
   claim every tester.survey(_, _) returned polls {
-    result == if every poll in polls { diagnosis.went_well(poll) } { 0 } else { 1 }
+    is_healthy = locate.search never called and every poll in polls { diagnosis.went_well(poll) }
+    result == if is_healthy { 0 } else { 1 }
   }
 
   // It makes as many rounds as it was asked to, of the parts that are plugged in.
   claim before tester.survey(rounds, last) {
-    any options.parse(_) returned asked { asked.0.rounds == rounds and asked.0.last_part() == last }
+    any options.parse(_) returned asked {
+      asked.0.rounds == rounds and (locate.search called or asked.0.last_part() == last)
+    }
   }
 
   // It prints the report on those polls.
   claim after tester.survey(_, last) returned polls {
-    print_lines(report.lines(polls, diagnosis.diagnose(polls, last), last)) called
+    report.search_lines called
+      or print_lines(report.lines(polls, diagnosis.diagnose(polls, last), last)) called
   }
 
+  claim after locate.search(_, _, _) returned search {
+    print_lines(report.search_lines(search, diagnosis.diagnose_search(search))) called
+  }
+
+  // Only a search makes more than one run.
+  claim locate.search called or tester.survey.calls.size <= 1
   claim print_lines.calls.size <= 1
 
   // Only --help or a wrong command line ends it without a run.
@@ -34,15 +43,24 @@ fn main() -> u8 {
   arguments = Env.args()
   (chosen, setup) = options.parse(arguments.map(word => word[..])) catch e { return cli.report(e) }
   last_part = chosen.last_part()
-  polls = with Wire = Bike(setup, last_part) { tester.survey(chosen.rounds, last_part) }
-  if chosen.log {
-    for index, poll in polls { Console.print(evidence.poll_line(index, poll)) }
-    Console.print("")
+  bicycle = Stand(setup, chosen.rounds)
+  polls = bicycle.run(last_part)
+  if chosen.locate and tester.has_failed_echo(polls) {
+    search = locate.search(bicycle, last_part, polls)
+    if chosen.log { print_log(search.polls) }
+    print_lines(report.search_lines(search, diagnosis.diagnose_search(search)))
+    return 1
   }
 
+  if chosen.log { print_log(polls) }
   findings = diagnosis.diagnose(polls, last_part)
   print_lines(report.lines(polls, findings, last_part))
   if findings.is_empty() { 0 } else { 1 }
+}
+
+fn print_log(polls: [Poll]) {
+  for index, poll in polls { Console.print(evidence.poll_line(index, poll)) }
+  Console.print("")
 }
 
 fn print_lines(lines: [Text]) {

@@ -1,6 +1,7 @@
 // The report for the mechanic: how each part did, and then each finding with its evidence.
-import ./diagnosis { Cause, Finding }
+import ./diagnosis { Cause, Finding, Procedure }
 import ./evidence { poll_name }
+import ./locate { Place, Search }
 import ./parts { Part }
 import ./tester { Poll }
 import ./timing
@@ -16,10 +17,8 @@ pub fn lines(polls: [Poll], findings: [Finding], last_part: Part = :light) -> Li
   claim says_healthy(result) == findings.is_empty()
 
   // After the summary comes a paragraph for each finding, and nothing else.
-  spec ordered = findings.sorted_by(finding => urgency(finding.cause))
   claim findings.is_empty()
-    or (result.size >= 6
-      and result[6..] == ordered.flat_map(finding => paragraph(finding, polls, last_part)))
+    or (result.size >= 6 and result[6..] == paragraphs(findings, polls, :single_run(last_part)))
 
   var output = summary(polls, last_part)
   if findings.is_empty() {
@@ -27,8 +26,13 @@ pub fn lines(polls: [Poll], findings: [Finding], last_part: Part = :light) -> Li
     output.append(["", "HEALTHY{extent}: every echo and every reply was good."])
   }
 
-  by_urgency = findings.sorted_by(finding => urgency(finding.cause))
-  output + by_urgency.flat_map(finding => paragraph(finding, polls, last_part))
+  output + paragraphs(findings, polls, :single_run(last_part))
+}
+
+// The report on all the runs that --locate made.
+pub fn search_lines(search: Search, findings: [Finding]) -> List<Text> {
+  opening = search_summary(search) + place_paragraph(search.place())
+  opening + paragraphs(findings, search.polls, :search)
 }
 
 spec fn says_healthy(output: [Text]) -> Bool {
@@ -38,10 +42,28 @@ spec fn says_healthy(output: [Text]) -> Bool {
 fn summary(polls: [Poll], last_part: Part) -> List<Text> {
   claim result.size == 6 and not says_healthy(result)
 
-  good_echoes = polls.count(poll => poll.echo.verdict() is :good)
-  var output: List<Text> = ["wire     {good_echoes} of {polls.size} echoes good"]
+  var output: List<Text> = ["wire     {echo_tally(polls)}"]
   for part in Part.all { output.push(part_summary(part, polls, last_part)) }
   output
+}
+
+fn search_summary(search: Search) -> List<Text> {
+  var output = List<Text>()
+  for at, run in search.runs {
+    extent = "from {poll_name(run.start)}, as far as the {run.last_part.name}"
+    output.push("run {at + 1}    {echo_tally(search.polls_of(run))}, {extent}")
+  }
+
+  last = search.last_run()
+  for part in Part.all {
+    output.push(part_summary(part, search.polls_of(last), last.last_part))
+  }
+
+  output
+}
+
+fn echo_tally(polls: [Poll]) -> Text {
+  "{polls.count(poll => poll.echo.verdict() is :good)} of {polls.size} echoes good"
 }
 
 fn part_summary(part: Part, polls: [Poll], last_part: Part) -> Text {
@@ -67,7 +89,31 @@ fn part_summary(part: Part, polls: [Poll], last_part: Part) -> Text {
   line
 }
 
-fn paragraph(finding: Finding, polls: [Poll], last_part: Part) -> List<Text> {
+fn place_paragraph(place: Place) -> List<Text> {
+  near = place.stretch.previous()?.name else "tester"
+  var output: List<Text> = [
+    "",
+    "LOCATED: the nearest wire fault is between the {near} and the {place.stretch.name}.",
+    "  Check that stretch, its plugs and the {place.stretch.name}, then test again.",
+    "  Echo failed with it, in {counted_citation(place.failed_with)}",
+  ]
+  if not place.good_without.is_empty() {
+    output.push("  Echo good without it, in {counted_citation(place.good_without)}")
+  }
+
+  output
+}
+
+fn paragraphs(findings: [Finding], polls: [Poll], procedure: Procedure) -> List<Text> {
+  spec ordered = findings.sorted_by(finding => urgency(finding.cause))
+  claim result == ordered.flat_map(finding => paragraph(finding, polls, procedure))
+  claim not says_healthy(result)
+
+  by_urgency = findings.sorted_by(finding => urgency(finding.cause))
+  by_urgency.flat_map(finding => paragraph(finding, polls, procedure))
+}
+
+fn paragraph(finding: Finding, polls: [Poll], procedure: Procedure) -> List<Text> {
   spec count = finding.cited.size
   claim result.size == 4 + min(count, 3) and not says_healthy(result)
 
@@ -91,14 +137,14 @@ fn paragraph(finding: Finding, polls: [Poll], last_part: Part) -> List<Text> {
   next_step = if is_doubtful(finding) {
     "That's too few polls to be sure. Test again with more --rounds."
   } else {
-    advice(finding.cause, last_part)
+    advice(finding.cause, procedure)
   }
 
   var output: List<Text> = [
     "",
     "{label(finding)}: {headline(finding.cause)}",
     "  {next_step}",
-    "  Evidence, from {finding.cited.size.with_noun("poll", "polls")}: {citation(finding.cited)}",
+    "  Evidence, from {counted_citation(finding.cited)}",
   ]
   for index in finding.cited.first_items(max_quoted_polls) {
     output.push("    {evidence.poll_line(index, polls[index])}")
@@ -142,12 +188,16 @@ fn headline(cause: Cause) -> Text {
   }
 }
 
-fn advice(cause: Cause, last_part: Part) -> Text {
-  if cause == :part(last_part, :silent) {
-    return "It's last on the cable, so check that stretch as well as the {last_part.name}."
+fn advice(cause: Cause, procedure: Procedure) -> Text {
+  match (procedure, cause) {
+    (:single_run(last_part), :part(part, :silent)) if part == last_part =>
+      "It's last on the cable, so check that stretch as well as the {part.name}."
+    // A search has done the unplugging already, and its clean run may have blamed a part.
+    (:search, :wire(:short_to_ground)) => "Look for a pinched cable."
+    (:search, :wire(:short_to_supply)) => "Look for a bent pin in a plug."
+    (:search, :withheld) => "No part is blamed for these polls."
+    else => usual_advice(cause)
   }
-
-  usual_advice(cause)
 }
 
 table usual_advice(cause: Cause) -> Str {
@@ -162,6 +212,10 @@ table usual_advice(cause: Cause) -> Str {
   :part(_, :collision)    => "Look for a spare or an add-on that was given the same address."
   :part(_, :garbled)      => "Reload its firmware, or replace it."
   :withheld               => "No part is blamed. Mend the wire, then test again."
+}
+
+fn counted_citation(cited: [Int]) -> Text {
+  "{cited.size.with_noun("poll", "polls")}: {citation(cited)}"
 }
 
 // Names every cited poll. A long, evenly spaced series is written as "#4, #9, ..., #99".
