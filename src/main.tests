@@ -464,3 +464,50 @@ test "--locate changes nothing if every echo is good" with scenarios {
     expect run_command(arguments) == CommandResult { exit_code: 1, stdout: "{expected}\n" }
   })
 }
+
+test "whatever is wrong and wherever, the report of --locate agrees with its log" (
+  seed: u32,
+  rounds: FewRounds,
+  cable_fault: (CableFault, Part),
+  unplugged: Part,
+  node_faults: NodeFaults,
+) with scenarios {
+  var arguments = "--locate --log --seed {seed} --rounds {rounds} {cable_option(cable_fault.0)}"
+  if cable_fault.0 is not :cut(_) { arguments.add("@{cable_fault.1.name}") }
+  if unplugged is not :battery { arguments.add(" --unplug {unplugged.name}") }
+  for (part, fault) in node_faults { arguments.add(" {node_option(part, fault)}") }
+  with_tool(() => {
+    run = run_command(arguments)
+    reader.expect_report_fits_log(run.stdout, run.exit_code)
+    expect run.stdout.contains("LOCATED")
+      == logged_polls(run.stdout).any(line => not line.contains("echo good"))
+  })
+}
+
+// The lines of the log, without their numbers.
+fn logged_polls(output: Str) -> List<Text> {
+  lines = output.cut_text("\n\n").0.lines()
+  lines.map(line => "{line[line.find_or_end(' ')..].trim()}")
+}
+
+test "each run of a search is what --unplug gives by hand" (seed: u32) with scenarios {
+  arguments = "--log --seed {seed} --chafe ground@display --flaky motor --twin light"
+  with_tool(() => {
+    by_hand = ["", "--unplug light", "--unplug display"].flat_map(
+      unplug => logged_polls(run_command("{arguments} {unplug}").stdout)
+    )
+    expect logged_polls(run_command("{arguments} --locate").stdout) == by_hand
+  })
+}
+
+test "runs with too few polls each add up to a fault, and one poll names a place" with scenarios {
+  (unplugged, label) = each(("pedals", "FAULT"), ("motor", "SUSPECTED"))
+  expected = """
+    LOCATED: the nearest wire fault is between the tester and the battery.
+    {label}: the wire is shorted to ground.
+    """
+  with_tool(() => {
+    run = run_command("--short ground --locate --rounds 1 --unplug {unplugged}")
+    expect run.exit_code == 1 and headlines(run.stdout) == expected
+  })
+}

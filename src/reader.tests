@@ -21,11 +21,16 @@ pub fn indexes_in(text: Str) -> List<Int> {
   indexes
 }
 
-// Checks a run's report and exit code against its own log, as a careful mechanic would.
+const part_names: [Str] = ["battery", "motor", "pedals", "display", "light"]
+
+// The lines of the log from `start` up to `end`.
+data Run { start: Int, end: Int }
+
+// Checks a report and its exit code against its own log, as a careful mechanic would.
 pub fn expect_report_fits_log(output: Str, exit_code: Int) {
   sections = output.trim_end().split_text("\n\n").list()
   log = sections[0].lines()
-  expect_summary_fits(sections[1].lines(), log)
+  runs = checked_runs(sections[1].lines(), log)
 
   var bad_polls = List<Int>()
   for index, line in log {
@@ -40,13 +45,16 @@ pub fn expect_report_fits_log(output: Str, exit_code: Int) {
     return
   }
 
+  is_search = sections[1].starts_with("run ")
+  if is_search { expect_place_fits(sections[2].lines(), log, runs) }
+
   var all_cited = List<Int>(), headlines = Set<Text>()
-  for paragraph in sections[2..] {
+  for paragraph in sections[if is_search { 3 } else { 2 }..] {
     lines = paragraph.lines()
     (_, some(headline)) = lines[0].cut_text(": ") else panic("{lines[0]} has no label")
     expect not headlines.has(headline)
     headlines.add(headline)
-    all_cited.append(checked_citation(lines, log))
+    all_cited.append(checked_citation(lines, log, runs))
   }
 
   expect all_cited.sorted() == bad_polls
@@ -68,21 +76,76 @@ fn is_barely_slow(line: Str) -> Bool {
 
 fn part_in(line: Str) -> Str { line.words().get(1) else panic("{line} names no part") }
 
-fn expect_summary_fits(summary: [Str], log: [Str]) {
-  expect summary.size == 6
-  expect summary[0] == "wire     {log.count(has_good_echo)} of {log.size} echoes good"
-  for at, part in ["battery", "motor", "pedals", "display", "light"] {
+// Returns the runs that a summary lists.
+fn checked_runs(summary: [Str], log: [Str]) -> List<Run> {
+  var runs = List<Run>(), start = 0
+  run_count = summary.size - part_names.size
+  for at, line in summary[..run_count] {
+    size = line.cut_text(" of ").1?.cut(' ').0.to_int() else panic("{line} counts no polls")
+    polls = log[start..start + size]
+    tally = "{polls.count(has_good_echo)} of {size} echoes good"
+    if run_count == 1 and line.starts_with("wire") {
+      expect line == "wire     {tally}"
+    } else {
+      farthest = part_in(polls[size - 1])
+      expect line == "run {at + 1}    {tally}, from #{start + 1}, as far as the {farthest}"
+    }
+
+    runs.push(Run { start, end: start + size })
+    start += size
+  }
+
+  expect start == log.size
+  expect_parts_fit(summary[run_count..], log[runs[run_count - 1].start..])
+  runs
+}
+
+fn expect_parts_fit(summary: [Str], log: [Str]) {
+  for at, part in part_names {
     own = log.filter(line => part_in(line) == part)
-    counts = "{part.pad_end(8)} {own.count(has_good_reply)} of {own.size} replies good"
-    expect summary[at + 1].starts_with(counts)
+    if own.is_empty() {
+      expect summary[at] == "{part.pad_end(8)} unplugged"
+    } else {
+      counts = "{part.pad_end(8)} {own.count(has_good_reply)} of {own.size} replies good"
+      expect summary[at].starts_with(counts)
+    }
   }
 }
 
-// Returns the polls that a finding's paragraph cites.
-fn checked_citation(paragraph: [Str], log: [Str]) -> List<Int> {
-  (count, some(names)) = paragraph[2].cut_text(": ") else panic("{paragraph[2]} cites nothing")
+fn expect_place_fits(paragraph: [Str], log: [Str], runs: [Run]) {
+  last_failure = log.find_last_where(line => not has_good_echo(line)) else panic("no echo failed")
+  failing = runs.first_where(run => last_failure < run.end) else panic("it's in no run")
+  far = part_in(log[failing.end - 1])
+  near = if far == "battery" { "tester" } else { part_in(log[failing.end - 2]) }
+  expect paragraph[0] == "LOCATED: the nearest wire fault is between the {near} and the {far}."
+  expect paragraph[1] == "  Check that stretch, its plugs and the {far}, then test again."
+
+  var failed = List<Int>(), good = List<Int>()
+  for index in failing.start..log.size {
+    if not has_good_echo(log[index]) { failed.push(index) }
+    if index >= failing.end { good.push(index) }
+  }
+
+  expect cited_after("  Echo failed with it, in", paragraph[2]) == failed
+  if far == "battery" {
+    expect paragraph.size == 3 and good.is_empty()
+  } else {
+    expect paragraph.size == 4 and part_in(log[log.size - 1]) == near
+    expect cited_after("  Echo good without it, in", paragraph[3]) == good
+  }
+}
+
+// Reads a line that counts some polls and then names them.
+fn cited_after(opening: Str, line: Str) -> List<Int> {
+  (count, some(names)) = line.cut_text(": ") else panic("{line} cites nothing")
   cited = indexes_in(names)
-  expect count == "  Evidence, from {cited.size.with_noun("poll", "polls")}"
+  expect count == "{opening} {cited.size.with_noun("poll", "polls")}"
+  cited
+}
+
+// Returns the polls that a finding's paragraph cites.
+fn checked_citation(paragraph: [Str], log: [Str], runs: [Run]) -> List<Int> {
+  cited = cited_after("  Evidence, from", paragraph[2])
   expect paragraph[3..].join("\n")
     == cited.first_items(3).map(index => "    {log[index]}").join("\n")
 
@@ -94,11 +157,16 @@ fn checked_citation(paragraph: [Str], log: [Str]) -> List<Int> {
     expect paragraph[1].contains("Test again with more --rounds.") == (cited.size < 3)
   }
 
-  for index in cited { expect bears_out(log[index], headline, log) }
+  for run in runs {
+    for index in cited.filter(index => run.start <= index < run.end) {
+      expect bears_out(log[index], headline, log[run.start..run.end])
+    }
+  }
+
   cited
 }
 
-// Whether a line of the log shows what a headline says.
+// Whether a line of one run's log shows what a headline says.
 fn bears_out(line: Str, headline: Str, log: [Str]) -> Bool {
   if headline.contains("shorted to ground") { return line.contains("STUCK LOW") }
   if headline.contains("shorted to the supply") { return line.contains("STUCK HIGH") }

@@ -26,9 +26,17 @@ expect_text err 'has to be one of'
 
 expect_exit 0 "$PROGRAM" --help
 expect_text out usage
+expect_text out '--short ground@display'
 
 # A million polls.
 expect_exit 1 "$PROGRAM" --rounds 200000 --dead display
 expect_text out 'battery  200000 of 200000 replies good'
 expect_text out 'from 200,000 polls: #4, #9, ..., #999999'
 test "$(grep -c '^[A-Z]' out)" = 1
+
+# A million polls, over the five runs of a search.
+expect_exit 1 "$PROGRAM" --rounds 70000 --rise 40@motor --dead battery --locate
+expect_text out 'run 5    70000 of 70000 echoes good, from #980001, as far as the battery'
+expect_text out 'Echo failed with it, in 140,000 polls: #840001, #840002, ..., #980000'
+expect_text out 'Evidence, from 980,000 polls: #1, #2, ..., #980000'
+test "$(grep -c '^[A-Z]' out)" = 3
