@@ -197,20 +197,71 @@ pub fn diagnose(polls: [Poll], last_part: Part = :light) -> List<Finding> {
 
 // Judges each run by itself, and joins the findings that have the same cause.
 pub fn diagnose_search(search: Search) -> List<Finding> {
+  // No part is blamed on polls from a run in which any echo failed, nor when it's unplugged.
+  claim every finding in result {
+    if finding.cause is :part(part, _) {
+      Int(part) <= Int(search.last_run().last_part) and every run in search.runs {
+        every index in finding.cited {
+          if run.start <= index < run.end { not locate.felt_fault(run, search.polls) }
+        }
+      }
+    }
+  }
+
+  claim every finding in result { finding.cause is not :cut_before(_) }
+
+  // Every finding cites polls, in order and once each, and no cause has two findings.
+  claim result.size > 0 and has_distinct_causes(result)
+  claim every finding in result {
+    finding.cited.size > 0
+      and is_ascending(finding.cited)
+      and every index in finding.cited { 0 <= index < search.polls.size }
+  }
+
+  // Each poll that's cited counts toward its finding, going by its own run alone.
+  claim every finding in result {
+    every index in finding.cited { is_explained_in_run(search, index, finding.cause) }
+  }
+
+  // Every poll that went wrong, in any run, is cited by exactly one finding.
+  claim every index, poll in search.polls {
+    went_well(poll) or any finding in result { finding.cited.has(index) }
+  }
+
+  claim every later in 0..result.size {
+    every earlier in 0..later {
+      every index in result[earlier].cited { not result[later].cited.has(index) }
+    }
+  }
+
   var causes = List<Cause?>()
-  for run in search.runs { causes.append(explain_each(search.polls_of(run), :search)) }
+  for at, run in search.runs {
+    invariant causes.size == if at == 0 { 0 } else { search.runs[at - 1].end }
+    invariant every index, cause in causes { is_explained_in_run(search, index, cause) }
+
+    causes.append(explain_each(search.polls_of(run), :search))
+  }
+
   gather(causes)
+}
+
+spec fn is_explained_in_run(search: Search, index: Int, cause: Cause?) -> Bool {
+  any run in search.runs {
+    0 <= run.start <= index < run.end <= search.polls.size
+      and is_explained(search.polls[index], cause, search.polls[run.start..run.end], :search)
+  }
+}
+
+// Whether a poll of a run has this cause, or has none because it went well.
+spec fn is_explained(poll: Poll, explained: Cause?, polls: [Poll], procedure: Procedure) -> Bool {
+  cause = explained else return went_well(poll)
+  fits_run(cause, polls, procedure) and counts_toward(poll, cause, polls)
 }
 
 // The cause of each of a run's polls, which is none for a poll that went well.
 fn explain_each(polls: [Poll], procedure: Procedure) -> List<Cause?> {
   claim result.size == polls.size
-  claim every index, poll in polls {
-    match result[index] {
-      some(cause) => fits_run(cause, polls, procedure) and counts_toward(poll, cause, polls)
-      none => went_well(poll)
-    }
-  } by {
+  claim every index, poll in polls { is_explained(poll, result[index], polls, procedure) } by {
     cause_is_right(Overview(polls, procedure), polls, procedure, index)
   }
 

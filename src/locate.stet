@@ -37,13 +37,36 @@ pub spec fn felt_fault(run: Run, polls: [Poll]) -> Bool {
   }
 }
 
+spec fn consists_of(run: Run, polls: [Poll], own: [Poll]) -> Bool {
+  0 <= run.start <= run.end <= polls.size and polls[run.start..run.end] == own
+}
+
 // Carries on from a run as far as `last_part`, which gave `polls`.
 pub fn search(stand: Stand, last_part: Part, take polls: List<Poll>) -> Search {
-  require has_failed_echo(polls)
+  proved require has_failed_echo(polls)
+  proved require every poll in polls { Int(poll.part) <= Int(last_part) }
+
+  // The first run is the one that it was given, and each of the rest is just what the stand gave.
+  claim result.runs[0].last_part == last_part
+    and consists_of(result.runs[0], result.polls, old polls)
+  claim result.runs.size == Stand.run.calls.size + 1
+  claim every Stand.run(_, asked) returned made {
+    any run in result.runs {
+      run.last_part == asked and consists_of(run, result.polls, made)
+    }
+  }
 
   var latest = Run { last_part, start: 0, end: polls.size }
   var runs: List<Run> = [latest]
   while has_failed_echo(polls[latest.start..]) and latest.last_part.previous() is some(nearer) {
+    invariant are_in_sequence(runs, polls) and latest == runs[runs.size - 1]
+    invariant runs[0].last_part == last_part and consists_of(runs[0], polls, old polls)
+    invariant felt_fault(runs[0], polls)
+    invariant runs.size == Stand.run.calls.size + 1
+    invariant every Stand.run(_, asked) returned made {
+      any run in runs { run.last_part == asked and consists_of(run, polls, made) }
+    }
+
     polls.append(stand.run(nearer))
     latest = Run { last_part: nearer, start: latest.end, end: polls.size }
     runs.push(latest)
@@ -60,15 +83,57 @@ pub fn Search.last_run(self) -> Run { @runs[@runs.size - 1] }
 pub data Place { stretch: Part, failed_with: List<Int>, good_without: List<Int> }
 
 pub fn Search.place(self) -> Place {
-  is_last_clean = not has_failed_echo(@polls_of(@last_run()))
-  failing = if is_last_clean { @runs[@runs.size - 2] } else { @last_run() }
-
-  var failed_with = List<Int>(), good_without = List<Int>()
-  for index in failing.start..failing.end {
-    if @polls[index].echo.verdict() is not :good { failed_with.push(index) }
+  // It cites just the echoes that failed in a run as far as that stretch, and there's at least one.
+  claim result.failed_with.size > 0
+  claim any run in @runs {
+    run.last_part == result.stretch and are_failed_echoes(result.failed_with, run, @polls)
   }
 
-  for index in failing.end..@polls.size { good_without.push(index) }
+  // Unless no stretch is nearer, it cites all of a run that stopped one short and felt no fault.
+  claim if result.stretch is :battery {
+    result.good_without.is_empty()
+  } else {
+    any run in @runs {
+      Int(run.last_part) == Int(result.stretch) - 1
+        and not felt_fault(run, @polls)
+        and result.good_without == range_list(run.start, run.end)
+    }
+  }
 
-  Place { stretch: failing.last_part, failed_with, good_without }
+  // No run contradicts it: an echo failed exactly when that stretch was plugged in.
+  claim every run in @runs {
+    felt_fault(run, @polls) == (Int(run.last_part) >= Int(result.stretch))
+  }
+
+  is_last_clean = not has_failed_echo(@polls_of(@last_run()))
+  failing = if is_last_clean { @runs[@runs.size - 2] } else { @last_run() }
+  Place {
+    stretch: failing.last_part,
+    failed_with: failed_echoes(failing, @polls),
+    good_without: List.filled_by(@polls.size - failing.end, at => failing.end + at),
+  }
+}
+
+fn failed_echoes(run: Run, polls: [Poll]) -> List<Int> {
+  require 0 <= run.start <= run.end <= polls.size
+  claim are_failed_echoes(result, run, polls)
+  claim if felt_fault(run, polls) { result.size > 0 }
+
+  var failed = List<Int>()
+  for index in run.start..run.end {
+    invariant are_failed_echoes(failed, Run { ..run, end: index }, polls)
+
+    if polls[index].echo.verdict() is not :good { failed.push(index) }
+  }
+
+  failed
+}
+
+// Whether these are just the polls of a run whose echoes failed, in order and once each.
+spec fn are_failed_echoes(cited: [Int], run: Run, polls: [Poll]) -> Bool {
+  (every at in 1..cited.size { cited[at - 1] < cited[at] })
+    and (every index in cited { run.start <= index < run.end })
+    and every index, poll in polls {
+      if run.start <= index < run.end { cited.has(index) == (poll.echo.verdict() is not :good) }
+    }
 }

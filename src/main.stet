@@ -16,10 +16,14 @@ fn main() -> u8 {
     result == if is_healthy { 0 } else { 1 }
   }
 
-  // It makes as many rounds as it was asked to, of the parts that are plugged in.
-  claim before tester.survey(rounds, last) {
-    any options.parse(_) returned asked {
-      asked.0.rounds == rounds and (locate.search called or asked.0.last_part() == last)
+  // Each run has as many rounds as were asked for, and the first keeps to --unplug.
+  claim before tester.survey(rounds, _) {
+    any options.parse(_) returned asked { asked.0.rounds == rounds }
+  }
+
+  claim before tester.survey(_, last) {
+    if tester.survey.calls.size == 0 {
+      any options.parse(_) returned asked { asked.0.last_part() == last }
     }
   }
 
@@ -31,6 +35,20 @@ fn main() -> u8 {
 
   claim after locate.search(_, _, _) returned search {
     print_lines(report.search_lines(search, diagnosis.diagnose_search(search))) called
+  }
+
+  // It searches exactly when it's asked to and an echo failed, and carries on from that run.
+  claim before locate.search(_, last_part, polls) {
+    (any options.parse(_) returned asked { asked.0.locate })
+      and any tester.survey(_, last) returned made {
+        last == last_part and made == polls and tester.has_failed_echo(made)
+      }
+  }
+
+  claim locate.search called or every tester.survey(_, _) returned polls {
+    every options.parse(_) returned asked {
+      not asked.0.locate or not tester.has_failed_echo(polls)
+    }
   }
 
   // Only a search makes more than one run.

@@ -31,6 +31,14 @@ pub fn lines(polls: [Poll], findings: [Finding], last_part: Part = :light) -> Li
 
 // The report on all the runs that --locate made.
 pub fn search_lines(search: Search, findings: [Finding]) -> List<Text> {
+  claim not says_healthy(result)
+
+  // After a line for each run and each part come the place and the findings, and nothing else.
+  spec summary_size = search.runs.size + 5
+  claim result.size >= summary_size
+    and result[summary_size..]
+      == place_paragraph(search.place()) + paragraphs(findings, search.polls, :search)
+
   opening = search_summary(search) + place_paragraph(search.place())
   opening + paragraphs(findings, search.polls, :search)
 }
@@ -48,6 +56,8 @@ fn summary(polls: [Poll], last_part: Part) -> List<Text> {
 }
 
 fn search_summary(search: Search) -> List<Text> {
+  claim result.size == search.runs.size + 5 and not says_healthy(result)
+
   var output = List<Text>()
   for at, run in search.runs {
     extent = "from {poll_name(run.start)}, as far as the {run.last_part.name}"
@@ -90,6 +100,8 @@ fn part_summary(part: Part, polls: [Poll], last_part: Part) -> Text {
 }
 
 fn place_paragraph(place: Place) -> List<Text> {
+  claim not says_healthy(result)
+
   near = place.stretch.previous()?.name else "tester"
   var output: List<Text> = [
     "",
