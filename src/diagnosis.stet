@@ -187,6 +187,7 @@ pub fn diagnose(polls: [Poll], last_part: Part = :light) -> List<Finding> {
       counts_toward(poll, finding.cause, polls) == (causes[index] == finding.cause)
     }
   } by {
+    // No poll counts toward two causes that both fit its run.
     if causes[index] is some(cause) {
       cause_is_unique(polls, :single_run(last_part), poll, cause, finding.cause)
     }

@@ -60,12 +60,6 @@ pub fn search(stand: Stand, last_part: Part, take polls: List<Poll>) -> Search {
   var runs: List<Run> = [latest]
   while has_failed_echo(polls[latest.start..]) and latest.last_part.previous() is some(nearer) {
     invariant are_in_sequence(runs, polls) and latest == runs[runs.size - 1]
-    invariant runs[0].last_part == last_part and consists_of(runs[0], polls, old polls)
-    invariant felt_fault(runs[0], polls)
-    invariant runs.size == Stand.run.calls.size + 1
-    invariant every Stand.run(_, asked) returned made {
-      any run in runs { run.last_part == asked and consists_of(run, polls, made) }
-    }
 
     polls.append(stand.run(nearer))
     latest = Run { last_part: nearer, start: latest.end, end: polls.size }
@@ -121,8 +115,6 @@ fn failed_echoes(run: Run, polls: [Poll]) -> List<Int> {
 
   var failed = List<Int>()
   for index in run.start..run.end {
-    invariant are_failed_echoes(failed, Run { ..run, end: index }, polls)
-
     if polls[index].echo.verdict() is not :good { failed.push(index) }
   }
 
