@@ -1,7 +1,13 @@
 # Notes
 
 ## Open questions
-None.
+- Should `--locate` name a place when it was parts that spoiled the echo? If a twinned part is also
+  very slow, their collision can sound like a request to a third part, which then answers over the
+  tester's probe. That's reported as a short that comes and goes, and is too rare to recur in the
+  next run. So `--locate --seed 1484 --rounds 24 --twin battery --garble battery --rate battery=-41
+  --drift battery=-20` names the light's stretch, on a sound cable, against rule 6. We name it,
+  since one failed echo is to be enough, and a plain run's output isn't to change. Asking that the
+  long watch's echo failed too would rule out most of these, and lose no simulated wire fault.
 
 ## Rules that must always hold
 1. On a clean wire, any reply within the clock tolerance decodes exactly.

@@ -511,3 +511,15 @@ test "runs with too few polls each add up to a fault, and one poll names a place
     expect run.exit_code == 1 and headlines(run.stdout) == expected
   })
 }
+
+// The collision sounds like a request to another part, which answers over the tester's probe. See
+// the open question in NOTES.md.
+test "if parts spoil an echo on a sound wire, the report still agrees with the log" with scenarios {
+  faults = "--rate battery=-41 --drift battery=-20 --garble battery --twin battery"
+  with_tool(() => {
+    run = run_command("--locate --log --seed 1484 --rounds 24 {faults}")
+    expect run.stdout.contains("echo ERRATIC")
+    expect run.stdout.contains("FAULT: two parts answer together at the address of the battery.")
+    reader.expect_report_fits_log(run.stdout, run.exit_code)
+  })
+}
