@@ -35,6 +35,35 @@ There are other ways for a display to go quiet, and each has its own diagnosis:
 wrong command line. A million polls take about 4 seconds and 90 MB, since each poll's result is kept
 to be cited.
 
+## Finding where a wire fault lies
+
+The cable has five stretches, each named for the part that it leads to. `--short`, `--chafe` and
+`--rise` may name theirs, and the default is the battery's. `--unplug PART` takes off that stretch,
+its part and everything beyond, and tests the rest. If an echo fails, `--locate` does the unplugging
+for you, a part at a time, until a run has only good echoes or polls just the battery:
+
+    $ tmp/main --short ground@display --locate
+    run 1    0 of 40 echoes good, from #1, as far as the light
+    run 2    0 of 32 echoes good, from #41, as far as the display
+    run 3    24 of 24 echoes good, from #73, as far as the pedals
+    battery  8 of 8 replies good, 19,805 to 20,382 bit/s
+    motor    8 of 8 replies good, 19,656 to 20,180 bit/s
+    pedals   8 of 8 replies good, 19,626 to 20,188 bit/s
+    display  unplugged
+    light    unplugged
+
+    LOCATED: the nearest wire fault is between the pedals and the display.
+      Check that stretch, its plugs and the display, then test again.
+      Echo failed with it, in 32 polls: #41, #42, ..., #72
+      Echo good without it, in 24 polls: #73, #74, ..., #96
+
+The findings of all the runs follow. Each run is judged by itself, so the clean one can blame a
+part. A search makes up to three times as many polls as one run.
+
+Rarely, a very slow part and its twin spoil an echo on a sound wire. That's reported as a short that
+comes and goes, and the place that's named for it can't be trusted. NOTES.md has an example, and the
+limits of what the echo can find.
+
 ## The bus
 
 The wire idles high, anyone can pull it low, and a bit lasts 50 us (20,000 bit/s). One poll is:
@@ -78,7 +107,7 @@ every edge came back within 10 us and no others did, stuck exactly when the wire
 slow exactly when its rises were late by the same time, within 10%, on a wire that was high at rest
 and had no stray edge, late fall or rise that timed out.
 
-**The diagnosis** (src/diagnosis.stet):
+**The diagnosis** of a single run (src/diagnosis.stet):
 - If any echo in a run failed, no part is blamed.
 - Every finding cites at least one poll. It cites all the polls that show its fault, once each, and
   no others. A garbled reply counts toward a collision if more of that part's replies were out of
@@ -88,10 +117,21 @@ and had no stray edge, late fall or rise that timed out.
 - A short is put down to a rail only if the wire never left that rail, and a cut is blamed in place
   of silent parts only as NOTES.md says.
 
+**The search** that `--locate` makes (src/locate.stet and src/diagnosis.stet):
+- It happens exactly when it was asked for and an echo failed. Each run has one part fewer than the
+  one before, until one has only good echoes or polls just the battery.
+- An echo failed in every run that had the chosen stretch plugged in, and in no other. The place
+  cites just the failed echoes of the run that ended at that stretch, and all the polls of the run
+  that ended one short of it.
+- No part is blamed on polls from a run in which any echo failed, nor when it's unplugged, and no
+  cut is reported.
+- Every poll that went wrong, in any run, is cited by exactly one finding, whose cause its own run
+  bears out. No cause has two findings.
+
 **The report** (src/report.stet and src/main.stet):
-- A run polls each part as often as `--rounds` says, and prints the report on those polls, with one
-  paragraph for each finding.
-- A paragraph gives the number of that finding's polls, and quotes the first three. It's a FAULT
+- A run polls each part that's plugged in as often as `--rounds` says, and no other part. One report
+  is printed on those polls, with a paragraph for each finding, after the place if there's a search.
+- A finding's paragraph gives the number of its polls, and quotes the first three. It's a FAULT
   with three or more, and SUSPECTED with fewer, unless blame was withheld and it's NOT JUDGED.
 - The report says HEALTHY, and the run exits with 0, exactly when every echo and every reply was
   good. Any other run exits with 1.
@@ -108,6 +148,9 @@ These cover the runs that finish, and not one that runs out of memory or loses i
 - Sorting the replies that the proof leaves out into wrong rate, out of step, garbled and silent.
 - That the fault that's named is the one that was planted, and that a chafed wire is found in a run
   of any length.
-- The report's words: headlines, advice, the summary, each poll's line, and the list of poll numbers
-  with its "...". For generated faults, a test reads the report back and checks it against `--log`.
+- That the place that's named is where the nearest fault was planted, that a fault has no effect
+  when it's unplugged or beyond a cut, and that each run of a search is what `--unplug` gives.
+- The report's words: headlines, advice, the summary, the LOCATED paragraph, each poll's line, and
+  the list of poll numbers with its "...". For generated faults, tests read the report back and
+  check it against `--log`.
 - The frame's layout and checksum, the parts' calibration, and the command line.

@@ -19,13 +19,14 @@ type Unpluggable = Part where it is not :battery, "the battery can't be unplugge
 // The cable has five stretches, each named for the part that it leads to. --short, --chafe and
 // --rise may name theirs, as in --short ground@display. The default is the battery's.
 // A cut lies at its stretch's far end, and a fault that's beyond it or unplugged has no effect.
+// --unplug takes off a stretch, its part and everything beyond, and only the rest are polled.
 // If an echo fails, --locate unplugs the last part and runs again, until a run has only good echoes
 // or polls just the battery. It then names the stretch that has the nearest wire fault.
 pub data Options {
   log: Bool,                          // print every poll
   rounds: Rounds = 8,                 // poll each part this many times
   locate: Bool,                       // find a wire fault's stretch by unplugging the parts
-  unplug: Unpluggable?,               // take off a part (not the battery), its stretch and the rest
+  unplug: Unpluggable?,               // take off any part but the battery
   seed: Int = 1,                      // choose the bicycle's clocks and luck
   short: Rail?,                       // short the wire to a rail
   chafe: Rail?,                       // let the wire touch a rail now and then
