@@ -1,13 +1,11 @@
 # Notes
 
 ## Open questions
-- Should `--locate` name a place when it was parts that spoiled the echo? If a twinned part is also
-  very slow, their collision can sound like a request to a third part, which then answers over the
-  tester's probe. That's reported as a short that comes and goes, and is too rare to recur in the
-  next run. So `--locate --seed 1484 --rounds 24 --twin battery --garble battery --rate battery=-41
-  --drift battery=-20` names the light's stretch, on a sound cable, against rule 6. We name it,
-  since one failed echo is to be enough, and a plain run's output isn't to change. Asking that the
-  long watch's echo failed too would rule out most of these, and lose no simulated wire fault.
+- May a `--quick` run on a chafed wire differ from the full run? The parts are to keep their clocks
+  and luck, but a run that stopped without the long watch could miss the chafe, blame a part and
+  break rule 6. So we watch before stopping. If the watch fails and leaves no FAULT, rule 7 makes
+  the run go on, 100 ms later than the full run, and its remaining polls have other luck.
+  `--quick --dead battery --chafe ground --unplug motor --log` is an example.
 
 ## Rules that must always hold
 1. On a clean wire, any reply within the clock tolerance decodes exactly.
@@ -18,7 +16,11 @@
 4. A bicycle is never called healthy if a poll went wrong, nor faulty if none did.
 5. Nothing on the wire can crash the decoder or make it use more memory.
 6. The place that `--locate` names is that of the nearest fault that spoils the echo, and the cited
-   polls show it.
+   polls show it. The limits of that are below.
+7. A run stops early only with `--quick`, and only if its own polls give a FAULT.
+8. Every part that's plugged in is polled equally often in a run, and never more often than
+   `--rounds` says.
+9. `--quick` never changes the exit code.
 
 ## Other rules
 - A reply is within the clock tolerance if every bit of it is sent at 18,000 to 22,000 bit/s, and
@@ -32,7 +34,12 @@
   which touches at least every 30 ms. It's an accepted limit that a rarer short could miss every
   echo. A reply that it spoiled would be put down to the part, and `--locate` could place it too far
   along the cable.
-- A finding with fewer than three polls is only SUSPECTED, and its advice is to test again.
+- It's an accepted limit that colliding parts can rarely pass for a short. If a twinned part is also
+  very slow, their collision can sound like a request to a third part, which then answers over the
+  tester's probe. So `--locate --seed 1484 --rounds 24 --twin battery --garble battery
+  --rate battery=-41 --drift battery=-20` names the light's stretch, on a sound cable.
+- A finding with fewer than three polls is only SUSPECTED, and its advice is to test again: without
+  `--quick` if any run in the report stopped early, and otherwise with more `--rounds`.
 - A short is put down to ground or to the supply only if the wire never moved in the whole run.
   Any other short "comes and goes".
 - Edges are called slow only if a poll's rises all take the same time, within 10%, and one takes
@@ -57,3 +64,8 @@
 - `--locate` judges each run by itself, and then joins the findings that have the same headline.
   Their total of polls decides between FAULT and SUSPECTED, but one failed echo is enough to name
   the place.
+- With `--quick`, a run stops after the first round, from the third on, after which its polls give a
+  FAULT. Each run of a search goes by its own polls alone.
+- A run that stops early still ends with the long watch, which is part of its last poll's echo and
+  counts toward whether it stops. If it was that poll's usual short probe that made the FAULT, the
+  watch follows that probe, and the poll has two more edges sent.

@@ -512,8 +512,8 @@ test "runs with too few polls each add up to a fault, and one poll names a place
   })
 }
 
-// The collision sounds like a request to another part, which answers over the tester's probe. See
-// the open question in NOTES.md.
+// The collision sounds like a request to another part, which answers over the tester's probe.
+// NOTES.md has this as an accepted limit.
 test "if parts spoil an echo on a sound wire, the report still agrees with the log" with scenarios {
   faults = "--rate battery=-41 --drift battery=-20 --garble battery --twin battery"
   with_tool(() => {
