@@ -1,5 +1,8 @@
 // Decides what's wrong with a bicycle, from its polls alone. Each poll that went wrong is put down
 // to one cause, and a finding is a cause together with its polls.
+
+part tally
+
 import ./locate { Search }
 import ./parts { Part }
 import ./tester { Poll }
@@ -15,6 +18,11 @@ pub type Cause =
 
 // `cited` holds indexes into the list of polls.
 pub data Finding { cause: Cause, cited: List<Int> }
+
+// A finding with fewer polls than this could be a fluke, and is only reported as a suspicion.
+const min_firm_polls = 3
+
+pub fn Finding.is_fault(self) -> Bool { @cause is not :withheld and @cited.size >= min_firm_polls }
 
 // How the polls were taken. A single run says nothing of the cable beyond the parts that answer.
 // But a search felt a fault through every stretch of its clean run, so none of those is cut.

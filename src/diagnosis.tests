@@ -2,7 +2,9 @@ import ./bike/bike { Bike, Setup }
 import ./bike/cable { Rail, Short }
 import ./bike/node { Defect }
 import ./decoder { Misfit }
+import ./echo { Echo }
 import ./stand { Stand }
+import ./tester { Answer, Reply }
 import ./wire { Wire }
 
 fn findings_of(setup: Setup, rounds: Int = 8, last_part: Part = :light) -> List<Finding> {
@@ -186,4 +188,56 @@ test "a search's clean run blames its silent parts, and not a cut" {
     Finding { cause: :part(:pedals, :silent), cited: [7] },
     Finding { cause: :part(:display, :silent), cited: [8] },
   ]
+}
+
+const sound_echo = Echo { began_high: true, edges_sent: 18, edges_heard: 18 }
+
+table EchoKind | echo: Echo {
+  stuck_low    | Echo { began_high: false, edges_sent: 18 }
+  stuck_high   | Echo { began_high: true, edges_sent: 18 }
+  erratic      | Echo { ..sound_echo, upsets: 1 }
+  borderline   | Echo { ..sound_echo, fastest_rise: 9_900, slowest_rise: 10_100 }
+  slow         | Echo { ..sound_echo, fastest_rise: 40_000, slowest_rise: 40_000 }
+}
+
+const some_answer = Answer { message: bike.message_of(:motor), first_rate: 1, last_rate: 1 }
+
+table ReplyKind | reply: Reply {
+  good          | :good(some_answer)
+  wrong_rate    | :wrong_rate(some_answer)
+  overlapped    | :overlapped(Misfit { position: 1, width: 900, rate: 20_000 })
+  garbled       | :garbled
+  silence       | :silence
+}
+
+fn expect_tally_agrees(polls: [Poll], last_part: Part) {
+  var tally = Tally()
+  for poll in polls { tally = tally.plus(poll) }
+  expect tally.shows_fault() == diagnose(polls, last_part).any(finding => finding.is_fault())
+}
+
+type ThreeOrMoreRounds = List<[ReplyKind; 5]> where 3 <= it.size <= 7
+type FailedEchoes = List<(u8, EchoKind)> where it.size <= 6
+
+test "a tally shows a fault just when the diagnosis has one" (
+  rounds: ThreeOrMoreRounds,
+  failed_echoes: FailedEchoes,
+  last_part: Part,
+) {
+  var polls = List<Poll>()
+  for round in rounds {
+    for part in Part.all[..Int(last_part) + 1] {
+      polls.push(Poll { part, echo: sound_echo, reply: round[Int(part)].reply })
+    }
+  }
+
+  expect_tally_agrees(polls, last_part)
+  for (at, kind) in failed_echoes {
+    polls[Int(at) % polls.size].echo = kind.echo
+    expect_tally_agrees(polls, last_part)
+  }
+}
+
+test "a tally agrees about a cut by the third round" (cut_before: Part, last_part: Part) {
+  expect_tally_agrees(Stand(Setup { cut_before }, 3).run(last_part), last_part)
 }

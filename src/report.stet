@@ -6,9 +6,6 @@ import ./parts { Part }
 import ./tester { Poll }
 import ./timing
 
-// A finding with fewer polls than this could be a fluke, and is only reported as a suspicion.
-const min_firm_polls = 3
-
 const max_quoted_polls = 3
 const max_listed_series = 8
 
@@ -166,7 +163,7 @@ fn paragraph(finding: Finding, polls: [Poll], procedure: Procedure) -> List<Text
 }
 
 fn is_doubtful(finding: Finding) -> Bool {
-  finding.cause is not :withheld and finding.cited.size < min_firm_polls
+  finding.cause is not :withheld and not finding.is_fault()
 }
 
 fn label(finding: Finding) -> Text {

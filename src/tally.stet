@@ -1,0 +1,49 @@
+// Tells whether a run's polls give a FAULT so far, in a time that doesn't grow with the run.
+part of diagnosis
+
+// How many of one part's replies went wrong in each way.
+data BadReplies { silent: Int = 0, wrong_rate: Int = 0, overlapped: Int = 0, garbled: Int = 0 }
+
+// How many polls went wrong in each way that the diagnosis tells apart.
+pub type Tally {
+  shorted: Int = 0,
+  borderline: Int = 0,  // The echo was slow, but not on every rise.
+  slow: Int = 0,
+  replies: [BadReplies; 5] = [BadReplies {}; 5],  // by the part's position
+}
+
+pub fn Tally.new() -> Tally { Tally {} }
+
+pub fn Tally.plus(self, poll: Poll) -> Tally {
+  var next = self
+  match poll.echo.verdict() {
+    :good => {}
+    :stuck_low | :stuck_high | :erratic => next.shorted += 1
+    :slow if poll.echo.has_prompt_rise() => next.borderline += 1
+    :slow => next.slow += 1
+  }
+
+  edit own = next.replies[Int(poll.part)]
+  match poll.reply {
+    :good(_) => {}
+    :silence => own.silent += 1
+    :wrong_rate(_) => own.wrong_rate += 1
+    :overlapped(_) => own.overlapped += 1
+    :garbled => own.garbled += 1
+  }
+
+  next
+}
+
+// This agrees with `diagnose` from the third round on. By then a cut needs no count of its own,
+// since each part beyond it has been silent often enough to make a fault.
+pub fn Tally.shows_fault(self) -> Bool {
+  if @shorted > 0 { return max(@shorted + @borderline, @slow) >= min_firm_polls }
+  if @borderline + @slow > 0 { return @borderline + @slow >= min_firm_polls }
+  @replies.any(own => own.largest_finding() >= min_firm_polls)
+}
+
+fn BadReplies.largest_finding(self) -> Int {
+  spoiled = if @overlapped > @garbled { @overlapped + @garbled } else { @garbled }
+  max(spoiled, max(@silent, @wrong_rate))
+}
