@@ -5,19 +5,21 @@ import ./parts { Part }
 import ./tester { Poll }
 import ./wire { Wire }
 
-pub type Stand { setup: Setup, pub readonly rounds: Int }
+pub type Stand { setup: Setup, pub readonly rounds: Int, pub readonly is_quick: Bool }
 
-pub fn Stand.new(take setup: Setup, rounds: Int) -> Stand { Stand { setup, rounds } }
+pub fn Stand.new(take setup: Setup, rounds: Int, is_quick: Bool = false) -> Stand {
+  Stand { setup, rounds, is_quick }
+}
 
 // Unplugs everything beyond `last_part`, and polls the rest. Each run starts with a new Bike, so
 // that it's the same whichever runs came before it.
 pub fn Stand.run(self, last_part: Part) -> List<Poll> {
   claim tester.survey.calls.size == 1
-  claim every tester.survey(rounds, last) returned polls {
-    rounds == @rounds and last == last_part and polls == result
+  claim every tester.survey(rounds, last, is_quick) returned polls {
+    rounds == @rounds and last == last_part and is_quick == @is_quick and polls == result
   }
 
   claim every poll in result { Int(poll.part) <= Int(last_part) }
 
-  with Wire = Bike(@setup, last_part) { tester.survey(@rounds, last_part) }
+  with Wire = Bike(@setup, last_part) { tester.survey(@rounds, last_part, @is_quick) }
 }

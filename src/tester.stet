@@ -3,6 +3,7 @@
 part reception
 
 import ./decoder { Decoder, Misfit }
+import ./diagnosis { Tally }
 import ./echo { Echo }
 import ./frame { Message }
 import ./parts { Part }
@@ -29,34 +30,68 @@ pub fn has_failed_echo(polls: [Poll]) -> Bool {
 // A wire that never goes quiet mustn't hang the tester. The slowest reply takes under this long.
 const max_reply_time = 200 * timing.nominal_bit
 
-// Polls every part as far as `last_part` in turn, `rounds` times over.
-pub fn survey(rounds: Int, last_part: Part = :light) -> List<Poll> {
-  // No part is passed over, and there's a result for each poll.
+// Even a quick run doesn't stop before it has made this many rounds.
+const min_quick_rounds = 3
+
+// Polls every part as far as `last_part` in turn, `rounds` times over. A quick run stops sooner if
+// its polls give a fault.
+pub fn survey(rounds: Int, last_part: Part = :light, is_quick: Bool = false) -> List<Poll> {
+  // No part is passed over or polled too often, and there's a result for each poll.
   spec part_count = Int(last_part) + 1
-  claim result.size == part_count * max(rounds, 0) and poll.calls.size == result.size
+  spec full_size = part_count * max(rounds, 0)
+  claim result.size % part_count == 0 and result.size <= full_size
+  claim (is_quick or result.size == full_size) and poll.calls.size == result.size
   claim every index, polled in result { Int(polled.part) == index % part_count }
 
   // Each result is just what its poll returned.
   claim every index, call in poll.calls { call.result == result[index] }
 
-  var polls = List<Poll>()
+  var polls = List<Poll>(), tally = Tally()
   for round in 0..rounds {
     invariant polls.size == part_count * round and poll.calls.size == polls.size
     invariant every index, call in poll.calls { call.result == polls[index] }
 
+    may_stop = is_quick and round + 1 >= min_quick_rounds
     for part in Part.all[..Int(last_part) + 1] {
-      polls.push(poll(part, ends_run: round == rounds - 1 and part == last_part))
+      ends_run: EndsRun = if part == last_part and round == rounds - 1 {
+        :yes
+      } else if part == last_part and may_stop {
+        :if_fault(tally)
+      } else {
+        :no
+      }
+
+      polled = poll(part, ends_run)
+      polls.push(polled)
+      tally = tally.plus(polled)
     }
+
+    // If the long probe failed, there may no longer be a fault, and then the run goes on.
+    if may_stop and tally.shows_fault() { break }
   }
 
   polls
+}
+
+// Whether a poll is the last of its run.
+pub type EndsRun =
+  | no
+  | yes
+  | if_fault(Tally)  // It is if it gives a fault, together with the polls before it.
+
+fn EndsRun.applies_to(self, polled: Poll) -> Bool {
+  match self {
+    :no => false
+    :yes => true
+    :if_fault(earlier) => earlier.plus(polled).shows_fault()
+  }
 }
 
 // The echo covers both sides of the reply, so a wire that fails after the request isn't taken for
 // a silent part. The run's last probe is a long one, since a short that only came during replies
 // would look like the parts' fault. Its low shows a short to the supply, and its high one to
 // ground.
-pub fn poll(part: Part, ends_run: Bool = false) -> Poll {
+pub fn poll(part: Part, ends_run: EndsRun = :no) -> Poll {
   // The reply that's recorded is the one that was heard for this part, and a probe follows it.
   claim result.part == part and listen.calls.size == 1
   claim any listen(asked, _) returned reply { asked == part and reply == result.reply }
@@ -66,10 +101,11 @@ pub fn poll(part: Part, ends_run: Bool = false) -> Poll {
   heard.send_probe(timing.break_bits)
   send_request(edit heard, part)
   reply = listen(part, heard.fastest_rise else 0)
-  if ends_run {
+  if not ends_run.applies_to(Poll { part, echo: heard, reply }) { heard.send_probe(1) }
+
+  // It has to ask again, since the short probe's own echo may have made a fault.
+  if ends_run.applies_to(Poll { part, echo: heard, reply }) {
     heard.send_probe(timing.watch_bits, timing.watch_bits)
-  } else {
-    heard.send_probe(1)
   }
 
   Poll { part, echo: heard, reply }
