@@ -16,9 +16,9 @@ fn main() -> u8 {
     result == if is_healthy { 0 } else { 1 }
   }
 
-  // Each run has as many rounds as were asked for, and the first keeps to --unplug.
-  claim before tester.survey(rounds, _) {
-    any options.parse(_) returned asked { asked.0.rounds == rounds }
+  // Each run keeps to --rounds and --quick, and the first to --unplug.
+  claim before tester.survey(rounds, _, is_quick) {
+    any options.parse(_) returned asked { asked.0.rounds == rounds and asked.0.quick == is_quick }
   }
 
   claim before tester.survey(_, last) {
@@ -28,13 +28,15 @@ fn main() -> u8 {
   }
 
   // It prints the report on those polls.
-  claim after tester.survey(_, last) returned polls {
+  claim after tester.survey(rounds, last) returned polls {
     report.search_lines called
-      or print_lines(report.lines(polls, diagnosis.diagnose(polls, last), last)) called
+      or print_lines(report.lines(polls, diagnosis.diagnose(polls, last), rounds, last)) called
   }
 
-  claim after locate.search(_, _, _) returned search {
-    print_lines(report.search_lines(search, diagnosis.diagnose_search(search))) called
+  claim after locate.search(bicycle, _, _) returned search {
+    print_lines(
+      report.search_lines(search, diagnosis.diagnose_search(search), bicycle.rounds)
+    ) called
   }
 
   // It searches exactly when it's asked to and an echo failed, and carries on from that run.
@@ -61,18 +63,18 @@ fn main() -> u8 {
   arguments = Env.args()
   (chosen, setup) = options.parse(arguments.map(word => word[..])) catch e { return cli.report(e) }
   last_part = chosen.last_part()
-  bicycle = Stand(setup, chosen.rounds)
+  bicycle = Stand(setup, chosen.rounds, chosen.quick)
   polls = bicycle.run(last_part)
   if chosen.locate and tester.has_failed_echo(polls) {
     search = locate.search(bicycle, last_part, polls)
     if chosen.log { print_log(search.polls) }
-    print_lines(report.search_lines(search, diagnosis.diagnose_search(search)))
+    print_lines(report.search_lines(search, diagnosis.diagnose_search(search), chosen.rounds))
     return 1
   }
 
   if chosen.log { print_log(polls) }
   findings = diagnosis.diagnose(polls, last_part)
-  print_lines(report.lines(polls, findings, last_part))
+  print_lines(report.lines(polls, findings, chosen.rounds, last_part))
   if findings.is_empty() { 0 } else { 1 }
 }
 

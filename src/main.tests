@@ -523,3 +523,213 @@ test "if parts spoil an echo on a sound wire, the report still agrees with the l
     reader.expect_report_fits_log(run.stdout, run.exit_code)
   })
 }
+
+test "--quick stops for a dead display after three rounds" with scenarios {
+  arguments = "--quick --dead display"
+  expected = """
+    wire     15 of 15 echoes good, stopped after 3 of 8 rounds
+    battery  3 of 3 replies good, 19,447 to 20,084 bit/s
+    motor    3 of 3 replies good, 19,784 to 20,127 bit/s
+    pedals   3 of 3 replies good, 19,642 to 20,064 bit/s
+    display  0 of 3 replies good
+    light    3 of 3 replies good, 19,639 to 20,304 bit/s
+
+    FAULT: no reply from the display, though the tester's echo is good.
+      Check its plug and its power, then replace it.
+      Evidence, from 3 polls: #4, #9, #14
+        #4   display  echo good, rise 2.0 us | NO REPLY
+        #9   display  echo good, rise 2.0 us | NO REPLY
+        #14  display  echo good, rise 2.0 us | NO REPLY
+    """
+  with_tool(() => {
+    expect run_command(arguments) == CommandResult { exit_code: 1, stdout: "{expected}\n" }
+  })
+}
+
+test "--quick gives a sound bicycle all its rounds" with scenarios {
+  arguments = "--quick"
+  expected = """
+    wire     40 of 40 echoes good
+    battery  8 of 8 replies good, 19,447 to 20,205 bit/s
+    motor    8 of 8 replies good, 19,657 to 20,383 bit/s
+    pedals   8 of 8 replies good, 19,643 to 20,328 bit/s
+    display  8 of 8 replies good, 19,560 to 20,348 bit/s
+    light    8 of 8 replies good, 19,638 to 20,305 bit/s
+
+    HEALTHY: every echo and every reply was good.
+    """
+  with_tool(() => {
+    expect run_command(arguments) == CommandResult { exit_code: 0, stdout: "{expected}\n" }
+  })
+}
+
+test "--quick waits for a flaky part's third silence, however many rounds it may make"
+    with scenarios {
+  arguments = "--quick --flaky motor --seed 2 --rounds 1000000000"
+  expected = """
+    wire     25 of 25 echoes good, stopped after 5 of 1000000000 rounds
+    battery  5 of 5 replies good, 19,578 to 20,342 bit/s
+    motor    2 of 5 replies good, 19,626 to 19,969 bit/s
+    pedals   5 of 5 replies good, 19,819 to 20,398 bit/s
+    display  5 of 5 replies good, 19,695 to 20,229 bit/s
+    light    5 of 5 replies good, 19,716 to 20,259 bit/s
+
+    FAULT: no reply from the motor, though the tester's echo is good.
+      Check its plug and its power, then replace it.
+      Evidence, from 3 polls: #7, #12, #22
+        #7   motor    echo good, rise 2.0 us | NO REPLY
+        #12  motor    echo good, rise 2.0 us | NO REPLY
+        #22  motor    echo good, rise 2.0 us | NO REPLY
+    """
+  with_tool(() => {
+    expect run_command(arguments) == CommandResult { exit_code: 1, stdout: "{expected}\n" }
+  })
+}
+
+test "--quick stops for a cut, and keeps to --unplug" with scenarios {
+  arguments = "--quick --cut motor --unplug light"
+  expected = """
+    wire     12 of 12 echoes good, stopped after 3 of 8 rounds
+    battery  3 of 3 replies good, 19,906 to 20,084 bit/s
+    motor    0 of 3 replies good
+    pedals   0 of 3 replies good
+    display  0 of 3 replies good
+    light    unplugged
+
+    FAULT: nothing answers from the motor on, so the cable is probably cut.
+      Check the cable and plugs just before that part.
+      Evidence, from 9 polls: #2, #3, #4, #6, #7, #8, #10, #11, #12
+        #2   motor    echo good, rise 2.0 us | NO REPLY
+        #3   pedals   echo good, rise 2.0 us | NO REPLY
+        #4   display  echo good, rise 2.0 us | NO REPLY
+    """
+  with_tool(() => {
+    expect run_command(arguments) == CommandResult { exit_code: 1, stdout: "{expected}\n" }
+  })
+}
+
+test "a suspicion from a run that stopped early is to be tested without --quick" with scenarios {
+  arguments = "--quick --dead display --flaky motor"
+  expected = """
+    wire     15 of 15 echoes good, stopped after 3 of 8 rounds
+    battery  3 of 3 replies good, 19,447 to 20,084 bit/s
+    motor    1 of 3 replies good, 19,812 to 19,947 bit/s
+    pedals   3 of 3 replies good, 19,642 to 20,065 bit/s
+    display  0 of 3 replies good
+    light    3 of 3 replies good, 19,638 to 20,304 bit/s
+
+    SUSPECTED: no reply from the motor, though the tester's echo is good.
+      That's too few polls to be sure. Test again without --quick.
+      Evidence, from 2 polls: #2, #7
+        #2   motor    echo good, rise 2.0 us | NO REPLY
+        #7   motor    echo good, rise 2.0 us | NO REPLY
+
+    FAULT: no reply from the display, though the tester's echo is good.
+      Check its plug and its power, then replace it.
+      Evidence, from 3 polls: #4, #9, #14
+        #4   display  echo good, rise 2.0 us | NO REPLY
+        #9   display  echo good, rise 2.0 us | NO REPLY
+        #14  display  echo good, rise 2.0 us | NO REPLY
+    """
+  with_tool(() => {
+    expect run_command(arguments) == CommandResult { exit_code: 1, stdout: "{expected}\n" }
+  })
+}
+
+test "a quick run that made all its rounds hasn't stopped early" with scenarios {
+  arguments = "--quick --dead display --flaky motor --rounds 3"
+  expected = """
+    wire     15 of 15 echoes good
+    battery  3 of 3 replies good, 19,447 to 20,084 bit/s
+    motor    1 of 3 replies good, 19,812 to 19,947 bit/s
+    pedals   3 of 3 replies good, 19,642 to 20,065 bit/s
+    display  0 of 3 replies good
+    light    3 of 3 replies good, 19,638 to 20,304 bit/s
+
+    SUSPECTED: no reply from the motor, though the tester's echo is good.
+      That's too few polls to be sure. Test again with more --rounds.
+      Evidence, from 2 polls: #2, #7
+        #2   motor    echo good, rise 2.0 us | NO REPLY
+        #7   motor    echo good, rise 2.0 us | NO REPLY
+
+    FAULT: no reply from the display, though the tester's echo is good.
+      Check its plug and its power, then replace it.
+      Evidence, from 3 polls: #4, #9, #14
+        #4   display  echo good, rise 2.0 us | NO REPLY
+        #9   display  echo good, rise 2.0 us | NO REPLY
+        #14  display  echo good, rise 2.0 us | NO REPLY
+    """
+  with_tool(() => {
+    expect run_command(arguments) == CommandResult { exit_code: 1, stdout: "{expected}\n" }
+  })
+}
+
+test "each run of a quick search stops by its own polls" with scenarios {
+  arguments = "--quick --locate --short ground@display"
+  expected = """
+    run 1    0 of 15 echoes good, from #1, as far as the light, stopped after 3 of 8 rounds
+    run 2    0 of 12 echoes good, from #16, as far as the display, stopped after 3 of 8 rounds
+    run 3    24 of 24 echoes good, from #28, as far as the pedals
+    battery  8 of 8 replies good, 19,805 to 20,382 bit/s
+    motor    8 of 8 replies good, 19,656 to 20,180 bit/s
+    pedals   8 of 8 replies good, 19,626 to 20,188 bit/s
+    display  unplugged
+    light    unplugged
+
+    LOCATED: the nearest wire fault is between the pedals and the display.
+      Check that stretch, its plugs and the display, then test again.
+      Echo failed with it, in 12 polls: #16, #17, ..., #27
+      Echo good without it, in 24 polls: #28, #29, ..., #51
+
+    FAULT: the wire is shorted to ground.
+      Look for a pinched cable.
+      Evidence, from 27 polls: #1, #2, ..., #27
+        #1   battery  echo STUCK LOW, 18 edges sent, 0 heard | NO REPLY
+        #2   motor    echo STUCK LOW, 20 edges sent, 0 heard | NO REPLY
+        #3   pedals   echo STUCK LOW, 18 edges sent, 0 heard | NO REPLY
+    """
+  with_tool(() => {
+    expect run_command(arguments) == CommandResult { exit_code: 1, stdout: "{expected}\n" }
+  })
+}
+
+test "a quick search's clean run stops for a part's fault" with scenarios {
+  arguments = "--quick --locate --rise 40@light --garble pedals --flaky motor --rounds 20"
+  expected = """
+    run 1    0 of 15 echoes good, from #1, as far as the light, stopped after 3 of 20 rounds
+    run 2    12 of 12 echoes good, from #16, as far as the display, stopped after 3 of 20 rounds
+    battery  3 of 3 replies good, 19,906 to 20,084 bit/s
+    motor    1 of 3 replies good, 19,820 to 19,821 bit/s
+    pedals   0 of 3 replies good
+    display  3 of 3 replies good, 19,868 to 20,340 bit/s
+    light    unplugged
+
+    LOCATED: the nearest wire fault is between the display and the light.
+      Check that stretch, its plugs and the light, then test again.
+      Echo failed with it, in 15 polls: #1, #2, ..., #15
+      Echo good without it, in 12 polls: #16, #17, ..., #27
+
+    FAULT: the wire rises too slowly. The limit is 10 us.
+      Look for water or corrosion in the plugs, or a weak pull-up.
+      Evidence, from 15 polls: #1, #2, ..., #15
+        #1   battery  echo SLOW, rise 39.9 us, 18 edges sent, 18 heard | NO REPLY
+        #2   motor    echo SLOW, rise 40.0 us, 20 edges sent, 20 heard | NO REPLY
+        #3   pedals   echo SLOW, rise 40.0 us, 18 edges sent, 18 heard | NO REPLY
+
+    SUSPECTED: no reply from the motor, though the tester's echo is good.
+      That's too few polls to be sure. Test again without --quick.
+      Evidence, from 2 polls: #17, #21
+        #17  motor    echo good, rise 2.0 us | NO REPLY
+        #21  motor    echo good, rise 2.0 us | NO REPLY
+
+    FAULT: replies from the pedals keep time, but have wrong bits.
+      Reload its firmware, or replace it.
+      Evidence, from 3 polls: #18, #22, #26
+        #18  pedals   echo good, rise 2.0 us | GARBLED, bad checksum or framing
+        #22  pedals   echo good, rise 2.0 us | GARBLED, bad checksum or framing
+        #26  pedals   echo good, rise 2.0 us | GARBLED, bad checksum or framing
+    """
+  with_tool(() => {
+    expect run_command(arguments) == CommandResult { exit_code: 1, stdout: "{expected}\n" }
+  })
+}

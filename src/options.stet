@@ -22,9 +22,12 @@ type Unpluggable = Part where it is not :battery, "the battery can't be unplugge
 // --unplug takes off a stretch, its part and everything beyond, and only the rest are polled.
 // If an echo fails, --locate unplugs the last part and runs again, until a run has only good echoes
 // or polls just the battery. It then names the stretch that has the nearest wire fault.
+// With --quick, each run stops after the first round, from the third on, after which its own polls
+// give a FAULT. --rounds is then the most rounds that it makes.
 pub data Options {
   log: Bool,                          // print every poll
   rounds: Rounds = 8,                 // poll each part this many times
+  quick: Bool,                        // stop polling once a fault is certain
   locate: Bool,                       // find a wire fault's stretch by unplugging the parts
   unplug: Unpluggable?,               // take off any part but the battery
   seed: Int = 1,                      // choose the bicycle's clocks and luck

@@ -9,56 +9,81 @@ import ./timing
 const max_quoted_polls = 3
 const max_listed_series = 8
 
-pub fn lines(polls: [Poll], findings: [Finding], last_part: Part = :light) -> List<Text> {
+// `rounds` is how many were asked for.
+pub fn lines(
+  polls: [Poll],
+  findings: [Finding],
+  rounds: Int,
+  last_part: Part = :light,
+) -> List<Text> {
   // A line starts with HEALTHY exactly when there are no findings.
   claim says_healthy(result) == findings.is_empty()
 
   // After the summary comes a paragraph for each finding, and nothing else.
   claim findings.is_empty()
-    or (result.size >= 6 and result[6..] == paragraphs(findings, polls, :single_run(last_part)))
+    or (result.size >= 6
+      and result[6..] == paragraphs(
+        findings,
+        polls,
+        :single_run(last_part),
+        stopped_early(polls, last_part, rounds),
+      ))
 
-  var output = summary(polls, last_part)
+  var output = summary(polls, last_part, rounds)
   if findings.is_empty() {
     extent = if last_part is :light { "" } else { " as far as the {last_part.name}" }
     output.append(["", "HEALTHY{extent}: every echo and every reply was good."])
   }
 
-  output + paragraphs(findings, polls, :single_run(last_part))
+  was_stopped = stopped_early(polls, last_part, rounds)
+  output + paragraphs(findings, polls, :single_run(last_part), was_stopped)
 }
 
 // The report on all the runs that --locate made.
-pub fn search_lines(search: Search, findings: [Finding]) -> List<Text> {
+pub fn search_lines(search: Search, findings: [Finding], rounds: Int) -> List<Text> {
   claim not says_healthy(result)
 
   // After a line for each run and each part come the place and the findings, and nothing else.
   spec summary_size = search.runs.size + 5
   claim result.size >= summary_size
     and result[summary_size..]
-      == place_paragraph(search.place()) + paragraphs(findings, search.polls, :search)
+      == place_paragraph(search.place())
+        + paragraphs(findings, search.polls, :search, any_stopped_early(search, rounds))
 
-  opening = search_summary(search) + place_paragraph(search.place())
-  opening + paragraphs(findings, search.polls, :search)
+  opening = search_summary(search, rounds) + place_paragraph(search.place())
+  opening + paragraphs(findings, search.polls, :search, any_stopped_early(search, rounds))
+}
+
+fn rounds_made(polls: [Poll], last_part: Part) -> Int { polls.size / (Int(last_part) + 1) }
+
+fn stopped_early(polls: [Poll], last_part: Part, rounds: Int) -> Bool {
+  rounds_made(polls, last_part) < rounds
+}
+
+fn any_stopped_early(search: Search, rounds: Int) -> Bool {
+  search.runs.any(run => stopped_early(search.polls_of(run), run.last_part, rounds))
 }
 
 spec fn says_healthy(output: [Text]) -> Bool {
   any line in output { line.starts_with("HEALTHY") }
 }
 
-fn summary(polls: [Poll], last_part: Part) -> List<Text> {
+fn summary(polls: [Poll], last_part: Part, rounds: Int) -> List<Text> {
   claim result.size == 6 and not says_healthy(result)
 
-  var output: List<Text> = ["wire     {echo_tally(polls)}"]
+  var output: List<Text> = ["wire     {echo_tally(polls)}{stop_note(polls, last_part, rounds)}"]
   for part in Part.all { output.push(part_summary(part, polls, last_part)) }
   output
 }
 
-fn search_summary(search: Search) -> List<Text> {
+fn search_summary(search: Search, rounds: Int) -> List<Text> {
   claim result.size == search.runs.size + 5 and not says_healthy(result)
 
   var output = List<Text>()
   for at, run in search.runs {
     extent = "from {poll_name(run.start)}, as far as the {run.last_part.name}"
-    output.push("run {at + 1}    {echo_tally(search.polls_of(run))}, {extent}")
+    note = stop_note(search.polls_of(run), run.last_part, rounds)
+    output.push("run {at + 1}    {echo_tally(search.polls_of(run))}, {extent}{note}")
   }
 
   last = search.last_run()
@@ -71,6 +96,12 @@ fn search_summary(search: Search) -> List<Text> {
 
 fn echo_tally(polls: [Poll]) -> Text {
   "{polls.count(poll => poll.echo.verdict() is :good)} of {polls.size} echoes good"
+}
+
+// It's empty for a run that made all its rounds.
+fn stop_note(polls: [Poll], last_part: Part, rounds: Int) -> Text {
+  if not stopped_early(polls, last_part, rounds) { return "" }
+  ", stopped after {rounds_made(polls, last_part)} of {rounds} rounds"
 }
 
 fn part_summary(part: Part, polls: [Poll], last_part: Part) -> Text {
@@ -113,16 +144,27 @@ fn place_paragraph(place: Place) -> List<Text> {
   output
 }
 
-fn paragraphs(findings: [Finding], polls: [Poll], procedure: Procedure) -> List<Text> {
+// `was_stopped` says whether any run in the report stopped early.
+fn paragraphs(
+  findings: [Finding],
+  polls: [Poll],
+  procedure: Procedure,
+  was_stopped: Bool,
+) -> List<Text> {
   spec ordered = findings.sorted_by(finding => urgency(finding.cause))
-  claim result == ordered.flat_map(finding => paragraph(finding, polls, procedure))
+  claim result == ordered.flat_map(finding => paragraph(finding, polls, procedure, was_stopped))
   claim not says_healthy(result)
 
   by_urgency = findings.sorted_by(finding => urgency(finding.cause))
-  by_urgency.flat_map(finding => paragraph(finding, polls, procedure))
+  by_urgency.flat_map(finding => paragraph(finding, polls, procedure, was_stopped))
 }
 
-fn paragraph(finding: Finding, polls: [Poll], procedure: Procedure) -> List<Text> {
+fn paragraph(
+  finding: Finding,
+  polls: [Poll],
+  procedure: Procedure,
+  was_stopped: Bool,
+) -> List<Text> {
   spec count = finding.cited.size
   claim result.size == 4 + min(count, 3) and not says_healthy(result)
 
@@ -144,7 +186,8 @@ fn paragraph(finding: Finding, polls: [Poll], procedure: Procedure) -> List<Text
   }
 
   next_step = if is_doubtful(finding) {
-    "That's too few polls to be sure. Test again with more --rounds."
+    how = if was_stopped { "without --quick" } else { "with more --rounds" }
+    "That's too few polls to be sure. Test again {how}."
   } else {
     advice(finding.cause, procedure)
   }

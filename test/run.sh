@@ -27,6 +27,7 @@ expect_text err 'has to be one of'
 expect_exit 0 "$PROGRAM" --help
 expect_text out usage
 expect_text out '--short ground@display'
+expect_text out 'With --quick'
 
 # A million polls.
 expect_exit 1 "$PROGRAM" --rounds 200000 --dead display
