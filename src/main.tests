@@ -490,8 +490,10 @@ fn logged_polls(output: Str) -> List<Text> {
   lines.map(line => "{line[line.find_or_end(' ')..].trim()}")
 }
 
-test "each run of a search is what --unplug gives by hand" (seed: u32) with scenarios {
-  arguments = "--log --seed {seed} --chafe ground@display --flaky motor --twin light"
+test "each run of a search is what --unplug gives by hand" (seed: u32, is_quick: Bool)
+    with scenarios {
+  var arguments = "--log --seed {seed} --chafe ground@display --flaky motor --twin light"
+  if is_quick { arguments.add(" --quick") }
   with_tool(() => {
     by_hand = ["", "--unplug light", "--unplug display"].flat_map(
       unplug => logged_polls(run_command("{arguments} {unplug}").stdout)
@@ -731,5 +733,48 @@ test "a quick search's clean run stops for a part's fault" with scenarios {
     """
   with_tool(() => {
     expect run_command(arguments) == CommandResult { exit_code: 1, stdout: "{expected}\n" }
+  })
+}
+
+test "whatever is wrong, --quick keeps the exit code, and its report agrees with its log" (
+  seed: u32,
+  rounds: FewRounds,
+  cable_fault: (CableFault, Part)?,
+  unplugged: Part,
+  locates: Bool,
+  node_faults: NodeFaults,
+) with scenarios {
+  var arguments = "--log --seed {seed} --rounds {rounds}"
+  if cable_fault is some((fault, stretch)) {
+    arguments.add(" {cable_option(fault)}")
+    if fault is not :cut(_) { arguments.add("@{stretch.name}") }
+  }
+
+  if unplugged is not :battery { arguments.add(" --unplug {unplugged.name}") }
+  if locates { arguments.add(" --locate") }
+  for (part, fault) in node_faults { arguments.add(" {node_option(part, fault)}") }
+  with_tool(() => {
+    run = run_command("--quick {arguments}")
+    expect run.exit_code == run_command(arguments).exit_code
+    expect run.stdout.contains("FAULT") or not run.stdout.contains("stopped after")
+    reader.expect_report_fits_log(run.stdout, run.exit_code, rounds)
+  })
+}
+
+test "a dead part doesn't make a quick search miss a chafe" (seed: u32, rail: Rail) with scenarios {
+  with_tool(() => {
+    run = run_command("--quick --locate --seed {seed} --chafe {rail.name} --dead battery")
+    expect run.stdout.contains("between the tester and the battery")
+    expect not run.stdout.contains("no reply from the battery")
+  })
+}
+
+test "one run that stopped early changes the advice on every suspicion" with scenarios {
+  with_tool(() => {
+    output =
+      run_command("--quick --locate --rise 40@light --flaky motor --seed 2 --rounds 4").stdout
+    expect output.contains("as far as the light, stopped after 3 of 4 rounds\n")
+    expect output.contains("as far as the display\n")
+    expect output.contains("Test again without --quick.")
   })
 }

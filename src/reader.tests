@@ -26,11 +26,12 @@ const part_names: [Str] = ["battery", "motor", "pedals", "display", "light"]
 // The lines of the log from `start` up to `end`.
 data Run { start: Int, end: Int }
 
-// Checks a report and its exit code against its own log, as a careful mechanic would.
-pub fn expect_report_fits_log(output: Str, exit_code: Int) {
+// Checks a report and its exit code against its own log, as a careful mechanic would. For a command
+// with --quick, `most_rounds` is its --rounds.
+pub fn expect_report_fits_log(output: Str, exit_code: Int, most_rounds: Int? = none) {
   sections = output.trim_end().split_text("\n\n").list()
   log = sections[0].lines()
-  runs = checked_runs(sections[1].lines(), log)
+  runs = checked_runs(sections[1].lines(), log, most_rounds)
 
   var bad_polls = List<Int>()
   for index, line in log {
@@ -54,7 +55,7 @@ pub fn expect_report_fits_log(output: Str, exit_code: Int) {
     (_, some(headline)) = lines[0].cut_text(": ") else panic("{lines[0]} has no label")
     expect not headlines.has(headline)
     headlines.add(headline)
-    all_cited.append(checked_citation(lines, log, runs))
+    all_cited.append(checked_citation(lines, log, runs, sections[1].contains("stopped after")))
   }
 
   expect all_cited.sorted() == bad_polls
@@ -77,18 +78,25 @@ fn is_barely_slow(line: Str) -> Bool {
 fn part_in(line: Str) -> Str { line.words().get(1) else panic("{line} names no part") }
 
 // Returns the runs that a summary lists.
-fn checked_runs(summary: [Str], log: [Str]) -> List<Run> {
+fn checked_runs(summary: [Str], log: [Str], most_rounds: Int?) -> List<Run> {
   var runs = List<Run>(), start = 0
   run_count = summary.size - part_names.size
   for at, line in summary[..run_count] {
     size = line.cut_text(" of ").1?.cut(' ').0.to_int() else panic("{line} counts no polls")
     polls = log[start..start + size]
     tally = "{polls.count(has_good_echo)} of {size} echoes good"
+    made = polls.count(poll => part_in(poll) == "battery")
+    note = if most_rounds is some(most) and made < most {
+      ", stopped after {made} of {most} rounds"
+    } else {
+      ""
+    }
+
     if run_count == 1 and line.starts_with("wire") {
-      expect line == "wire     {tally}"
+      expect line == "wire     {tally}{note}"
     } else {
       farthest = part_in(polls[size - 1])
-      expect line == "run {at + 1}    {tally}, from #{start + 1}, as far as the {farthest}"
+      expect line == "run {at + 1}    {tally}, from #{start + 1}, as far as the {farthest}{note}"
     }
 
     runs.push(Run { start, end: start + size })
@@ -144,7 +152,7 @@ fn cited_after(opening: Str, line: Str) -> List<Int> {
 }
 
 // Returns the polls that a finding's paragraph cites.
-fn checked_citation(paragraph: [Str], log: [Str], runs: [Run]) -> List<Int> {
+fn checked_citation(paragraph: [Str], log: [Str], runs: [Run], was_stopped: Bool) -> List<Int> {
   cited = cited_after("  Evidence, from", paragraph[2])
   expect paragraph[3..].join("\n")
     == cited.first_items(3).map(index => "    {log[index]}").join("\n")
@@ -154,7 +162,8 @@ fn checked_citation(paragraph: [Str], log: [Str], runs: [Run]) -> List<Int> {
     expect headline.starts_with("NOT JUDGED: ")
   } else {
     expect headline.starts_with(if cited.size >= 3 { "FAULT: " } else { "SUSPECTED: " })
-    expect paragraph[1].contains("Test again with more --rounds.") == (cited.size < 3)
+    how = if was_stopped { "without --quick" } else { "with more --rounds" }
+    expect paragraph[1].contains("Test again {how}.") == (cited.size < 3)
   }
 
   for run in runs {

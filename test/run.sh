@@ -41,3 +41,14 @@ expect_text out 'run 5    70000 of 70000 echoes good, from #980001, as far as th
 expect_text out 'Echo failed with it, in 140,000 polls: #840001, #840002, ..., #980000'
 expect_text out 'Evidence, from 980,000 polls: #1, #2, ..., #980000'
 test "$(grep -c '^[A-Z]' out)" = 3
+
+# --quick would take hours over these if it judged all the polls afresh after each round. The first
+# is a sound bicycle, and the second has a suspicion from its 387th round on.
+expect_exit 0 "$PROGRAM" --rounds 200000
+mv out plain
+expect_exit 0 "$PROGRAM" --rounds 200000 --quick
+cmp plain out
+
+expect_exit 1 "$PROGRAM" --rounds 200000 --quick --unplug motor --drift battery=-11 --seed 11
+expect_text out 'stopped after 195283 of 200000 rounds'
+expect_text out 'from 3 polls: #387, #164177, #195283'
