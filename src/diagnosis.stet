@@ -1,7 +1,7 @@
 // Decides what's wrong with a bicycle, from its polls alone. Each poll that went wrong is put down
 // to one cause, and a finding is a cause together with its polls.
 
-part tally
+part tally, firmness
 
 import ./locate { Search }
 import ./parts { Part }
@@ -134,6 +134,17 @@ spec fn is_silent_from(position: Int, polls: [Poll]) -> Bool {
 
 pub spec fn went_well(poll: Poll) -> Bool {
   poll.echo.verdict() is :good and poll.reply is :good(_)
+}
+
+// Whether three or more of a run's polls count toward one cause, for which blame isn't withheld.
+pub spec fn gives_fault(polls: [Poll], last_part: Part) -> Bool {
+  any cause: Cause { is_firm(cause, polls, last_part) }
+}
+
+spec fn is_firm(cause: Cause, polls: [Poll], last_part: Part) -> Bool {
+  cause is not :withheld
+    and fits_run(cause, polls, :single_run(last_part))
+    and polls.count(poll => counts_toward(poll, cause, polls)) >= 3
 }
 
 // Findings come in the order of their first polls. A healthy bicycle has none. `last_part` is the

@@ -12,6 +12,21 @@ pub type Tally {
   replies: [BadReplies; 5] = [BadReplies {}; 5],  // by the part's position
 }
 
+// Whether it's the tally of just these polls.
+pub spec fn Tally.is_of(self, polls: [Poll]) -> Bool {
+  @shorted == polls.count(poll => poll.echo.verdict() is :stuck_low | :stuck_high | :erratic)
+    and @borderline == polls.count(poll => is_borderline(poll))
+    and @slow == polls.count(poll => poll.echo.verdict() is :slow and not is_borderline(poll))
+    and every part: Part { @replies[Int(part)].is_of(part, polls) }
+}
+
+spec fn BadReplies.is_of(self, part: Part, polls: [Poll]) -> Bool {
+  @silent == polls.count(poll => poll.part == part and poll.reply is :silence)
+    and @wrong_rate == polls.count(poll => poll.part == part and poll.reply is :wrong_rate(_))
+    and @overlapped == polls.count(poll => poll.part == part and poll.reply is :overlapped(_))
+    and @garbled == polls.count(poll => poll.part == part and poll.reply is :garbled)
+}
+
 pub fn Tally.new() -> Tally { Tally {} }
 
 pub fn Tally.plus(self, poll: Poll) -> Tally {
