@@ -1,9 +1,9 @@
 // Polls the parts, and records what came back. It knows the bicycle only through the Wire.
 
-part reception
+part reception, rounds
 
 import ./decoder { Decoder, Misfit }
-import ./diagnosis { Tally }
+import ./diagnosis { Tally, gives_fault }
 import ./echo { Echo }
 import ./frame { Message }
 import ./parts { Part }
@@ -46,13 +46,42 @@ pub fn survey(rounds: Int, last_part: Part = :light, is_quick: Bool = false) -> 
   // Each result is just what its poll returned.
   claim every index, call in poll.calls { call.result == result[index] }
 
+  // A quick run stops after the first round, from the third on, after which its polls give a fault.
+  claim if result.size < full_size {
+    result.size >= 3 * part_count and gives_fault(result, last_part)
+  }
+
+  claim if is_quick {
+    had_no_fault(result, last_part, result.size / part_count - 1)
+  }
+
+  // Nobody is told that a bicycle is healthy on fewer polls than they asked for.
+  claim result.size == full_size or any polled in result { not diagnosis.went_well(polled) }
+
+  // However it stops, its last probe is the long one.
+  claim if rounds > 0 { has_just_watched() }
+
   var polls = List<Poll>(), tally = Tally()
   for round in 0..rounds {
     invariant polls.size == part_count * round and poll.calls.size == polls.size
     invariant every index, call in poll.calls { call.result == polls[index] }
+    invariant every index, polled in polls { Int(polled.part) == index % part_count }
+    invariant tally.is_of(polls)
+    invariant if is_quick { had_no_fault(polls, last_part, round) }
 
     may_stop = is_quick and round + 1 >= min_quick_rounds
-    for part in Part.all[..Int(last_part) + 1] {
+    spec earlier = polls
+    for at, part in Part.all[..Int(last_part) + 1] {
+      invariant polls.size == earlier.size + at and polls[..earlier.size] == earlier
+      invariant poll.calls.size == polls.size
+      invariant every index, call in poll.calls { call.result == polls[index] }
+      invariant every index, polled in polls { Int(polled.part) == index % part_count }
+      invariant tally.is_of(polls)
+      invariant if at == part_count
+          and (round == rounds - 1 or (may_stop and tally.shows_fault())) {
+        has_just_watched()
+      }
+
       ends_run: EndsRun = if part == last_part and round == rounds - 1 {
         :yes
       } else if part == last_part and may_stop {
@@ -62,15 +91,36 @@ pub fn survey(rounds: Int, last_part: Part = :light, is_quick: Bool = false) -> 
       }
 
       polled = poll(part, ends_run)
+      proof diagnosis.tally_keeps_up(tally, polls, polled)
       polls.push(polled)
       tally = tally.plus(polled)
     }
 
     // If the long probe failed, there may no longer be a fault, and then the run goes on.
-    if may_stop and tally.shows_fault() { break }
+    stops = may_stop and tally.shows_fault()
+    prove if may_stop { stops == gives_fault(polls, last_part) } by {
+      last_part_is_polled(polls, last_part)
+      diagnosis.tally_is_right(tally, polls, last_part)
+    }
+
+    proof round_is_added(earlier, polls, last_part, round)
+    if stops { break }
   }
 
   polls
+}
+
+// Whether a run's polls gave no fault after any round from the third to `last_round`.
+spec fn had_no_fault(polls: [Poll], last_part: Part, last_round: Int) -> Bool {
+  every round in 3..=last_round {
+    end = round * (Int(last_part) + 1)
+    end <= polls.size and not gives_fault(polls[..end], last_part)
+  }
+}
+
+// Whether the latest probe was the long one, with 50 ms low and 50 ms high.
+spec fn has_just_watched() -> Bool {
+  last Echo.send_probe(_, lows, highs) returned _ and lows == 1_000 and highs == 1_000
 }
 
 // Whether a poll is the last of its run.
@@ -96,6 +146,7 @@ pub fn poll(part: Part, ends_run: EndsRun = :no) -> Poll {
   claim result.part == part and listen.calls.size == 1
   claim any listen(asked, _) returned reply { asked == part and reply == result.reply }
   claim after listen returned _ { Echo.send_probe called }
+  claim if ends_run.applies_to(result) { has_just_watched() }
 
   var heard = Echo()
   heard.send_probe(timing.break_bits)

@@ -1,0 +1,21 @@
+// The facts about whole rounds that the proof of `survey` needs.
+part of tester
+
+proof fn round_is_added(earlier: [Poll], polls: [Poll], last_part: Part, round: Int) {
+  require round >= 0 and earlier.size == round * (Int(last_part) + 1)
+  require polls.size == earlier.size + Int(last_part) + 1 and polls[..earlier.size] == earlier
+  claim if had_no_fault(earlier, last_part, round) { had_no_fault(polls, last_part, round) }
+  claim if had_no_fault(polls, last_part, round)
+      and (round < 2 or not gives_fault(polls, last_part)) {
+    had_no_fault(polls, last_part, round + 1)
+  }
+
+  prove every end in 0..=earlier.size { polls[..end] == earlier[..end] }
+}
+
+proof fn last_part_is_polled(polls: [Poll], last_part: Part) {
+  require every index, polled in polls { Int(polled.part) == index % (Int(last_part) + 1) }
+  claim polls.count(polled => polled.part == last_part) == polls.size / (Int(last_part) + 1)
+
+  if polls.size > 0 { last_part_is_polled(polls[..polls.size - 1], last_part) }
+}
