@@ -23,7 +23,6 @@ pub proof fn fault_is_reported(polls: [Poll], last_part: Part) {
     }
   } by {
     if polls.find_where(poll => counts_toward(poll, cause, polls)) is some(index) {
-      prove not went_well(polls[index])
       prove every finding in findings {
         if finding.cited.has(index) { finding.cause == cause }
       } by {

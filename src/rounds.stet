@@ -9,8 +9,6 @@ proof fn round_is_added(earlier: [Poll], polls: [Poll], last_part: Part, round: 
       and (round < 2 or not gives_fault(polls, last_part)) {
     had_no_fault(polls, last_part, round + 1)
   }
-
-  prove every end in 0..=earlier.size { polls[..end] == earlier[..end] }
 }
 
 proof fn last_part_is_polled(polls: [Poll], last_part: Part) {
