@@ -64,6 +64,21 @@ Rarely, a very slow part and its twin spoil an echo on a sound wire. That's repo
 comes and goes, and the place that's named for it can't be trusted. NOTES.md has an example, and the
 limits of what the echo can find.
 
+## Stopping once a fault is certain
+
+With `--quick`, a run stops after the first round, from the third on, after which its polls give a
+FAULT. SUSPECTED and NOT JUDGED don't stop it, and `--rounds` is the most rounds that it makes:
+
+    $ tmp/main --quick --flaky motor --seed 2 --rounds 1000
+    wire     25 of 25 echoes good, stopped after 5 of 1000 rounds
+    battery  5 of 5 replies good, 19,578 to 20,342 bit/s
+    motor    2 of 5 replies good, 19,626 to 19,969 bit/s
+    ...
+
+The report and `--log` cover the polls that were made, so a second, rarer fault may be missed or
+only SUSPECTED. It works with `--unplug`, and each run of `--locate` stops by its own polls. A sound
+bicycle gets all its rounds in the usual time, and the exit code is the same as without `--quick`.
+
 ## The bus
 
 The wire idles high, anyone can pull it low, and a bit lasts 50 us (20,000 bit/s). One poll is:
@@ -79,6 +94,7 @@ only the last eight pulses, from which it works out the sender's rate as it goes
 
 A short that comes and goes could fall between the echoes. So the last poll's probe holds the wire
 low for 50 ms and then leaves it high for 50 ms, and any edge meanwhile fails that poll's echo.
+A quick run does that before it stops, too. If the echo then fails and leaves no FAULT, it goes on.
 
 **The clock tolerance:** every bit of a reply is sent at 18,000 to 22,000 bit/s, and its longest bit
 is at most 5% longer than its shortest. Replies from half to double the rate are still read, unless
@@ -128,9 +144,16 @@ and had no stray edge, late fall or rise that timed out.
 - Every poll that went wrong, in any run, is cited by exactly one finding, whose cause its own run
   bears out. No cause has two findings.
 
+**When a run stops** (`survey` in src/tester.stet, and src/firmness.stet), alone or in a search:
+- It polls each part that's plugged in equally often, never more often than `--rounds` says, and no
+  other part. Without `--quick`, or if every poll goes well, it makes all its rounds.
+- It stops early only if it has made at least three rounds, and the diagnosis of its own polls has
+  a FAULT. With `--quick`, it never goes on past such a round.
+- However it stops, its last probe is the long one.
+
 **The report** (src/report.stet and src/main.stet):
-- A run polls each part that's plugged in as often as `--rounds` says, and no other part. One report
-  is printed on those polls, with a paragraph for each finding, after the place if there's a search.
+- One report is printed on the polls that were made, with a paragraph for each finding, after the
+  place if there's a search.
 - A finding's paragraph gives the number of its polls, and quotes the first three. It's a FAULT
   with three or more, and SUSPECTED with fewer, unless blame was withheld and it's NOT JUDGED.
 - The report says HEALTHY, and the run exits with 0, exactly when every echo and every reply was
@@ -150,7 +173,9 @@ These cover the runs that finish, and not one that runs out of memory or loses i
   of any length.
 - That the place that's named is where the nearest fault was planted, that a fault has no effect
   when it's unplugged or beyond a cut, and that each run of a search is what `--unplug` gives.
-- The report's words: headlines, advice, the summary, the LOCATED paragraph, each poll's line, and
-  the list of poll numbers with its "...". For generated faults, tests read the report back and
-  check it against `--log`.
+- That `--quick` leaves the exit code as it is, and the parts their clocks and luck. NOTES.md has
+  the exception for luck, which is a run that goes on after its long probe.
+- The report's words: headlines, advice, the summary with its "stopped after", the LOCATED
+  paragraph, each poll's line, and the list of poll numbers with its "...". For generated faults,
+  tests read the report back and check it against `--log`.
 - The frame's layout and checksum, the parts' calibration, and the command line.

@@ -6,6 +6,7 @@ pub proof fn tally_keeps_up(tally: Tally, polls: [Poll], poll: Poll) {
   claim tally.plus(poll).is_of(polls + [poll])
 }
 
+// So a run that stops by `gives_fault` has a FAULT among its findings, and one that goes on hasn't.
 pub proof fn fault_is_reported(polls: [Poll], last_part: Part) {
   claim gives_fault(polls, last_part)
     == any finding in diagnose(polls, last_part) { finding.is_fault() }
