@@ -60,9 +60,9 @@ for you, a part at a time, until a run has only good echoes or polls just the ba
 The findings of all the runs follow. Each run is judged by itself, so the clean one can blame a
 part. A search makes up to three times as many polls as one run.
 
-Rarely, a very slow part and its twin spoil an echo on a sound wire. That's reported as a short that
-comes and goes, and the place that's named for it can't be trusted. NOTES.md has an example, and the
-limits of what the echo can find.
+Rarely, a faulty part and its twin spoil an echo on a sound wire, which is likelier in a long run.
+That's reported as a short that comes and goes, and the place that's named for it can't be trusted.
+NOTES.md has an example, and the limits of what the echo can find.
 
 ## Stopping once a fault is certain
 
@@ -76,8 +76,11 @@ FAULT. SUSPECTED and NOT JUDGED don't stop it, and `--rounds` is the most rounds
     ...
 
 The report and `--log` cover the polls that were made, so a second, rarer fault may be missed or
-only SUSPECTED. It works with `--unplug`, and each run of `--locate` stops by its own polls. A sound
-bicycle gets all its rounds in the usual time, and the exit code is the same as without `--quick`.
+only SUSPECTED. A flaky part that hasn't answered yet can also be taken to lie beyond a cut, so
+check a cut by testing again without `--quick`.
+
+It works with `--unplug`, and each run of `--locate` stops by its own polls. A sound bicycle gets
+all its rounds in the usual time, and the exit code is the same as without `--quick`.
 
 ## The bus
 
@@ -105,33 +108,39 @@ eight pulses is more than 30 bit/s outside those limits.
 
 ### Proved
 
+The proofs show that the findings and the place follow from what the polls recorded. That they match
+what's really wrong with the bicycle is only tested.
+
 **Reading a reply** (`listen` in src/tester.stet, which every poll calls). On a clean wire:
 - Any reply within the tolerance is read exactly, and is good. That covers the timeouts, the
   correction for the wire's rise time, the decoder, and the checks of the address and the rate.
 - Any other reply from half to double the rate that wanders by at most 5% is read exactly too. Its
   rate is called wrong if all of its bits are under 17,940 bit/s, or all are over 22,070.
 
-Here a reply is one that has the polled part's address and begins within 1.2 ms. A wire is clean if
-it carries nothing else, the rise time that the echo measured is at most 10 us, and each edge comes
-within 0.25 us of when it's due, which for a rise is that much later than it was sent.
+Here a reply is one that has the polled part's address and begins within 1.2 ms. A clean wire
+carries nothing else. It falls at once, and rises in the time that the echo measured, which is at
+most 10 us. Each edge may be 0.25 us early or late. A good echo doesn't prove that a wire is that
+clean (see NOTES.md).
 
-On any wire, no edge can make the tester crash or allocate memory as it decodes and sorts a reply,
-so long as its clock reads from 0 to 146 years. That limit is checked as it runs.
+On any wire, the steps that decode each edge and judge the reply never crash or allocate memory.
+They need a clock that reads from 0 to 146 years, which is checked as the tester runs.
 
-**Judging an echo** (src/echo.stet). Given what was counted and timed, an echo is good exactly when
-every edge came back within 10 us and no others did, stuck exactly when the wire never moved, and
-slow exactly when its rises were late by the same time, within 10%, on a wire that was high at rest
-and had no stray edge, late fall or rise that timed out.
+**Judging an echo** (src/echo.stet). Given what was counted and timed, an echo is:
+- good exactly when the wire was high at rest, every edge came back within 10 us, and no others did.
+- stuck exactly when no edge came back.
+- slow exactly when a rise took over 10 us, and the rises all took the same time, within 10%. The
+  wire also has to be high at rest, with no stray edge, late fall or rise that timed out.
 
 **The diagnosis** of a single run (src/diagnosis.stet):
 - If any echo in a run failed, no part is blamed.
 - Every finding cites at least one poll. It cites all the polls that show its fault, once each, and
-  no others. A garbled reply counts toward a collision if more of that part's replies were out of
-  step, and otherwise toward a garbled part. A slow echo that had a rise within 10 us counts toward
-  a short if the run shows one.
+  no others.
+- A part's garbled replies count toward a collision if it had more replies out of step than garbled.
+  A slow echo that had a rise within 10 us counts toward a short if the run shows one.
 - Every poll that went wrong is cited by exactly one finding, and no cause has two findings.
-- A short is put down to a rail only if the wire never left that rail, and a cut is blamed in place
-  of silent parts only as NOTES.md says.
+- A short is put down to ground or to the supply only if every echo in the run was stuck there.
+- A cut is blamed in place of silent parts exactly when every echo was good, and the last two or
+  more parts that are plugged in never answered in that run.
 
 **The search** that `--locate` makes (src/locate.stet and src/diagnosis.stet):
 - It happens exactly when it was asked for and an echo failed. Each run has one part fewer than the
@@ -149,7 +158,8 @@ and had no stray edge, late fall or rise that timed out.
   other part. Without `--quick`, or if every poll goes well, it makes all its rounds.
 - It stops early only if it has made at least three rounds, and the diagnosis of its own polls has
   a FAULT. With `--quick`, it never goes on past such a round.
-- However it stops, its last probe is the long one.
+- However it stops, its last probe is the long one. That probe's echo counts toward the diagnosis,
+  so it can take a FAULT away and make a quick run go on.
 
 **The report** (src/report.stet and src/main.stet):
 - One report is printed on the polls that were made, with a paragraph for each finding, after the
@@ -178,4 +188,5 @@ These cover the runs that finish, and not one that runs out of memory or loses i
 - The report's words: headlines, advice, the summary with its "stopped after", the LOCATED
   paragraph, each poll's line, and the list of poll numbers with its "...". For generated faults,
   tests read the report back and check it against `--log`.
+- That `--log` prints every poll.
 - The frame's layout and checksum, the parts' calibration, and the command line.
