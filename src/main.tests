@@ -778,3 +778,83 @@ test "one run that stopped early changes the advice on every suspicion" with sce
     expect output.contains("Test again without --quick.")
   })
 }
+
+test "--quick doesn't take a flaky part and a dead one for a cut" with scenarios {
+  arguments = "--quick --flaky display --dead light --rounds 1000 --seed 4"
+  expected = """
+    wire     20 of 20 echoes good, stopped after 4 of 1000 rounds
+    battery  4 of 4 replies good, 19,482 to 19,949 bit/s
+    motor    4 of 4 replies good, 19,637 to 19,945 bit/s
+    pedals   4 of 4 replies good, 19,870 to 20,219 bit/s
+    display  1 of 4 replies good, 19,712 to 20,024 bit/s
+    light    0 of 4 replies good
+
+    FAULT: no reply from the display, though the tester's echo is good.
+      Check its plug and its power, then replace it.
+      Evidence, from 3 polls: #4, #9, #14
+        #4   display  echo good, rise 2.0 us | NO REPLY
+        #9   display  echo good, rise 2.0 us | NO REPLY
+        #14  display  echo good, rise 2.0 us | NO REPLY
+
+    FAULT: no reply from the light, though the tester's echo is good.
+      It's last on the cable, so check that stretch as well as the light.
+      Evidence, from 4 polls: #5, #10, #15, #20
+        #5   light    echo good, rise 2.0 us | NO REPLY
+        #10  light    echo good, rise 2.0 us | NO REPLY
+        #15  light    echo good, rise 2.0 us | NO REPLY
+    """
+  with_tool(() => {
+    expect run_command(arguments) == CommandResult { exit_code: 1, stdout: "{expected}\n" }
+  })
+}
+
+test "--quick doesn't take a flaky part to lie beyond a cut" with scenarios {
+  arguments = "--quick --flaky pedals --cut display --rounds 1000 --seed 10"
+  expected = """
+    wire     100 of 100 echoes good, stopped after 20 of 1000 rounds
+    battery  20 of 20 replies good, 19,550 to 20,340 bit/s
+    motor    20 of 20 replies good, 19,478 to 20,417 bit/s
+    pedals   7 of 20 replies good, 19,618 to 20,116 bit/s
+    display  0 of 20 replies good
+    light    0 of 20 replies good
+
+    FAULT: nothing answers from the display on, so the cable is probably cut.
+      Check the cable and plugs just before that part.
+      Evidence, from 40 polls: #4, #5, #9, #10, #14, #15, #19, #20, #24, #25, #29, #30, #34, #35, #39, #40, #44, #45, #49, #50, #54, #55, #59, #60, #64, #65, #69, #70, #74, #75, #79, #80, #84, #85, #89, #90, #94, #95, #99, #100
+        #4   display  echo good, rise 2.0 us | NO REPLY
+        #5   light    echo good, rise 2.0 us | NO REPLY
+        #9   display  echo good, rise 2.0 us | NO REPLY
+
+    FAULT: no reply from the pedals, though the tester's echo is good.
+      Check its plug and its power, then replace it.
+      Evidence, from 13 polls: #3, #8, #13, #33, #43, #48, #58, #63, #73, #83, #88, #93, #98
+        #3   pedals   echo good, rise 2.0 us | NO REPLY
+        #8   pedals   echo good, rise 2.0 us | NO REPLY
+        #13  pedals   echo good, rise 2.0 us | NO REPLY
+    """
+  with_tool(() => {
+    expect run_command(arguments) == CommandResult { exit_code: 1, stdout: "{expected}\n" }
+  })
+}
+
+test "--quick doesn't take a twin for wrong bits" with scenarios {
+  arguments = "--quick --twin battery --seed 9258"
+  expected = """
+    wire     35 of 35 echoes good, stopped after 7 of 8 rounds
+    battery  0 of 7 replies good
+    motor    7 of 7 replies good, 19,517 to 20,429 bit/s
+    pedals   7 of 7 replies good, 19,703 to 20,351 bit/s
+    display  7 of 7 replies good, 19,598 to 20,321 bit/s
+    light    7 of 7 replies good, 19,480 to 20,138 bit/s
+
+    FAULT: two parts answer together at the address of the battery.
+      Look for a spare or an add-on that was given the same address.
+      Evidence, from 7 polls: #1, #6, #11, #16, #21, #26, #31
+        #1   battery  echo good, rise 2.0 us | GARBLED, bad checksum or framing
+        #6   battery  echo good, rise 2.0 us | GARBLED, bad checksum or framing
+        #11  battery  echo good, rise 2.0 us | OUT OF STEP, a pulse of 0.07 bits at bit 1
+    """
+  with_tool(() => {
+    expect run_command(arguments) == CommandResult { exit_code: 1, stdout: "{expected}\n" }
+  })
+}
