@@ -141,6 +141,12 @@ pub spec fn gives_fault(polls: [Poll], last_part: Part) -> Bool {
   any cause: Cause { is_firm(cause, polls, last_part) }
 }
 
+pub spec fn gives_cut_or_wrong_bits(polls: [Poll], last_part: Part) -> Bool {
+  any cause: Cause {
+    cause is :cut_before(_) | :part(_, :garbled) and is_firm(cause, polls, last_part)
+  }
+}
+
 spec fn is_firm(cause: Cause, polls: [Poll], last_part: Part) -> Bool {
   cause is not :withheld
     and fits_run(cause, polls, :single_run(last_part))

@@ -130,6 +130,33 @@ test "on a sound wire, the findings are just the faults that were planted" (
   expect Set.of(causes_of(setup, 30)) == expected
 }
 
+fn faults_in(polls: [Poll]) -> Set<Cause> {
+  Set.of(diagnose(polls).filter(finding => finding.is_fault()).map(finding => finding.cause))
+}
+
+// Each of these can pass for another, or for a cut, in a few rounds.
+type Lookalike = sound | dead | flaky | twin | garbled
+
+test "on a sound wire, a long run takes back none of a quick run's faults" (
+  seed: Int,
+  cut_before: Part?,
+  troubles: [Lookalike; 5],
+) {
+  var setup = Setup { seed, cut_before }
+  for index, part in Part.all {
+    match troubles[index] {
+      :sound => {}
+      :dead => setup.defects.push((part, :dead))
+      :flaky => setup.defects.push((part, :flaky))
+      :garbled => setup.defects.push((part, :garbled))
+      :twin => setup.twins.push(part)
+    }
+  }
+
+  quick = Stand(setup, 40, is_quick: true).run(:light)
+  expect faults_in(Stand(setup, 40).run(:light)).has_all(faults_in(quick))
+}
+
 test "a slow, garbled reply isn't interrupted and then taken for a short" {
   setup = Setup { defects: [(:light, :rate(-50)), (:light, :garbled)] }
   expect causes_of(setup, 1000) == [:part(:light, :garbled)]

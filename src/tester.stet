@@ -3,7 +3,7 @@
 part reception, rounds
 
 import ./decoder { Decoder, Misfit }
-import ./diagnosis { Tally, gives_fault }
+import ./diagnosis { Tally, gives_cut_or_wrong_bits, gives_fault }
 import ./echo { Echo }
 import ./frame { Message }
 import ./parts { Part }
@@ -53,6 +53,11 @@ pub fn survey(rounds: Int, last_part: Part = :light, is_quick: Bool = false) -> 
 
   claim if is_quick {
     had_no_fault(result, last_part, result.size / part_count - 1)
+  }
+
+  // Nobody is sent after a cut or wrong bits by a run that stopped early with under 20 rounds.
+  claim if result.size < full_size and gives_cut_or_wrong_bits(result, last_part) {
+    result.size >= 20 * part_count
   }
 
   // Nobody is told that a bicycle is healthy on fewer polls than they asked for.
