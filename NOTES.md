@@ -17,7 +17,8 @@
 5. Nothing on the wire can crash the decoder or make it use more memory.
 6. The place that `--locate` names is that of the nearest fault that spoils the echo, and the cited
    polls show it. The limits of that are below.
-7. A run stops early only with `--quick`, and only if its own polls give a FAULT.
+7. A run stops early only with `--quick`, and only if its own polls give a FAULT. One that stops
+   early with a FAULT for a cut or for wrong bits has made at least 20 rounds.
 8. Every part that's plugged in is polled equally often in a run, and never more often than
    `--rounds` says.
 9. `--quick` never changes the exit code.
@@ -65,7 +66,10 @@
   Their total of polls decides between FAULT and SUSPECTED, but one failed echo is enough to name
   the place.
 - With `--quick`, a run stops after the first round, from the third on, after which its polls give a
-  FAULT. Each run of a search goes by its own polls alone.
+  FAULT. But while they give one for a cut or for wrong bits, it doesn't stop before its 20th round,
+  whatever other FAULT they give.
+- Each run of a quick search stops by its own polls alone, as it would by hand. So its clean run
+  waits on silences that would be a cut by hand, though the search then blames each part.
 - A run that stops early still ends with the long watch, which is part of its last poll's echo and
   counts toward whether it stops. If it was that poll's usual short probe that made the FAULT, the
   watch follows that probe, and the poll has two more edges sent.

@@ -76,8 +76,11 @@ FAULT. SUSPECTED and NOT JUDGED don't stop it, and `--rounds` is the most rounds
     ...
 
 The report and `--log` cover the polls that were made, so a second, rarer fault may be missed or
-only SUSPECTED. A flaky part that hasn't answered yet can also be taken to lie beyond a cut, so
-check a cut by testing again without `--quick`.
+only SUSPECTED.
+
+A few rounds can't settle a cut or wrong bits. So while its polls give a FAULT for either, a run
+doesn't stop before its 20th round, whatever other FAULT they give. It still makes no more than
+`--rounds`, so raise that from its default of 8 to get the 20.
 
 It works with `--unplug`, and each run of `--locate` stops by its own polls. A sound bicycle gets
 all its rounds in the usual time, and the exit code is the same as without `--quick`.
@@ -157,7 +160,8 @@ They need a clock that reads from 0 to 146 years, which is checked as the tester
 - It polls each part that's plugged in equally often, never more often than `--rounds` says, and no
   other part. Without `--quick`, or if every poll goes well, it makes all its rounds.
 - It stops early only if it has made at least three rounds, and the diagnosis of its own polls has
-  a FAULT. With `--quick`, it never goes on past such a round.
+  a FAULT. If one is for a cut or for wrong bits, it has made at least 20.
+- With `--quick`, it never goes on past a round at which that lets it stop.
 - However it stops, its last probe is the long one. That probe's echo counts toward the diagnosis,
   so it can take a FAULT away and make a quick run go on.
 
@@ -183,6 +187,8 @@ These cover the runs that finish, and not one that runs out of memory or loses i
   of any length.
 - That the place that's named is where the nearest fault was planted, that a fault has no effect
   when it's unplugged or beyond a cut, and that each run of a search is what `--unplug` gives.
+- That on a sound wire, a longer run takes back none of a quick run's FAULTs. Dead, flaky, garbling
+  and twinned parts are tried, with and without a cut.
 - That `--quick` leaves the exit code as it is, and the parts their clocks and luck. NOTES.md has
   the exception for luck, which is a run that goes on after its long probe.
 - The report's words: headlines, advice, the summary with its "stopped after", the LOCATED

@@ -240,7 +240,10 @@ table ReplyKind | reply: Reply {
 fn expect_tally_agrees(polls: [Poll], last_part: Part) {
   var tally = Tally()
   for poll in polls { tally = tally.plus(poll) }
-  expect tally.shows_fault() == diagnose(polls, last_part).any(finding => finding.is_fault())
+  faults = diagnose(polls, last_part).filter(finding => finding.is_fault())
+  expect tally.shows_fault() == not faults.is_empty()
+  expect tally.shows_cut_or_wrong_bits(last_part)
+    == faults.any(fault => fault.cause is :cut_before(_) | :part(_, :garbled))
 }
 
 type ThreeOrMoreRounds = List<[ReplyKind; 5]> where 3 <= it.size <= 7

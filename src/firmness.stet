@@ -6,10 +6,13 @@ pub proof fn tally_keeps_up(tally: Tally, polls: [Poll], poll: Poll) {
   claim tally.plus(poll).is_of(polls + [poll])
 }
 
-// So a run that stops by `gives_fault` has a FAULT among its findings, and one that goes on hasn't.
+// So the faults that a run stops or goes on by are the FAULTs among its findings.
 pub proof fn fault_is_reported(polls: [Poll], last_part: Part) {
   claim gives_fault(polls, last_part)
     == any finding in diagnose(polls, last_part) { finding.is_fault() }
+  claim gives_cut_or_wrong_bits(polls, last_part) == any finding in diagnose(polls, last_part) {
+    finding.cause is :cut_before(_) | :part(_, :garbled) and finding.is_fault()
+  }
 
   findings = diagnose(polls, last_part)
   prove every finding in findings {
@@ -52,9 +55,12 @@ proof fn citations_are_counted(cited: [Int], cause: Cause, polls: [Poll], end: I
 pub proof fn tally_is_right(tally: Tally, polls: [Poll], last_part: Part) {
   require tally.is_of(polls) and polls.count(poll => poll.part == last_part) >= 3
   claim tally.shows_fault() == gives_fault(polls, last_part)
+  claim tally.shows_cut_or_wrong_bits(last_part) == gives_cut_or_wrong_bits(polls, last_part)
 
   if has_good_echoes(polls) {
     replies_are_tallied(tally, polls, last_part)
+    cut_is_tallied(tally, polls, last_part)
+    wrong_bits_are_tallied(tally, polls, last_part)
   } else {
     echoes_are_tallied(tally, polls, last_part)
   }
@@ -115,6 +121,30 @@ proof fn replies_are_tallied(tally: Tally, polls: [Poll], last_part: Part) {
   } by {
     part = if cause is :part(blamed, _) { blamed } else { last_part }
     fault_has_bad_replies(tally.replies[Int(part)], part, cause, polls, last_part)
+  }
+}
+
+proof fn cut_is_tallied(tally: Tally, polls: [Poll], last_part: Part) {
+  require tally.is_of(polls) and has_good_echoes(polls)
+  require polls.count(poll => poll.part == last_part) >= 3
+  claim (tally.reached < Int(last_part))
+    == any first: Part { is_firm(:cut_before(first), polls, last_part) }
+
+  prove every first: Part {
+    if tally.reached == Int(first) and Int(first) < Int(last_part) {
+      is_firm(:cut_before(first), polls, last_part)
+    }
+  }
+
+  prove if tally.reached < Int(last_part) { Int(Part.all[tally.reached]) == tally.reached }
+}
+
+proof fn wrong_bits_are_tallied(tally: Tally, polls: [Poll], last_part: Part) {
+  require tally.is_of(polls) and has_good_echoes(polls)
+  claim every part: Part {
+    tally.replies[Int(part)].shows_wrong_bits() == is_firm(:part(part, :garbled), polls, last_part)
+  } by {
+    replies_are_counted(tally.replies[Int(part)], part, polls)
   }
 }
 

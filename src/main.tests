@@ -155,6 +155,7 @@ test "nothing is to be replaced on a suspicion" with scenarios {
 
 type Micros = Int where 1 <= it <= 1000
 type FewRounds = Int where 1 <= it <= 12
+type QuickRounds = Int where 1 <= it <= 24
 
 type CableFault = short(Rail) | chafe(Rail) | rise(Micros) | cut(Part)
 type NodeFault = dead | flaky | garble | twin | rate(RatePercent) | drift(DriftPercent)
@@ -588,19 +589,19 @@ test "--quick waits for a flaky part's third silence, however many rounds it may
   })
 }
 
-test "--quick stops for a cut, and keeps to --unplug" with scenarios {
+test "--quick makes all of a few rounds for a cut, and keeps to --unplug" with scenarios {
   arguments = "--quick --cut motor --unplug light"
   expected = """
-    wire     12 of 12 echoes good, stopped after 3 of 8 rounds
-    battery  3 of 3 replies good, 19,906 to 20,084 bit/s
-    motor    0 of 3 replies good
-    pedals   0 of 3 replies good
-    display  0 of 3 replies good
+    wire     32 of 32 echoes good
+    battery  8 of 8 replies good, 19,693 to 20,131 bit/s
+    motor    0 of 8 replies good
+    pedals   0 of 8 replies good
+    display  0 of 8 replies good
     light    unplugged
 
     FAULT: nothing answers from the motor on, so the cable is probably cut.
       Check the cable and plugs just before that part.
-      Evidence, from 9 polls: #2, #3, #4, #6, #7, #8, #10, #11, #12
+      Evidence, from 24 polls: #2, #3, #4, #6, #7, #8, #10, #11, #12, #14, #15, #16, #18, #19, #20, #22, #23, #24, #26, #27, #28, #30, #31, #32
         #2   motor    echo good, rise 2.0 us | NO REPLY
         #3   pedals   echo good, rise 2.0 us | NO REPLY
         #4   display  echo good, rise 2.0 us | NO REPLY
@@ -695,21 +696,22 @@ test "each run of a quick search stops by its own polls" with scenarios {
   })
 }
 
-test "a quick search's clean run stops for a part's fault" with scenarios {
+test "a quick search's clean run goes on for wrong bits, whatever else it has found"
+    with scenarios {
   arguments = "--quick --locate --rise 40@light --garble pedals --flaky motor --rounds 20"
   expected = """
     run 1    0 of 15 echoes good, from #1, as far as the light, stopped after 3 of 20 rounds
-    run 2    12 of 12 echoes good, from #16, as far as the display, stopped after 3 of 20 rounds
-    battery  3 of 3 replies good, 19,906 to 20,084 bit/s
-    motor    1 of 3 replies good, 19,820 to 19,821 bit/s
-    pedals   0 of 3 replies good
-    display  3 of 3 replies good, 19,868 to 20,340 bit/s
+    run 2    80 of 80 echoes good, from #16, as far as the display
+    battery  20 of 20 replies good, 19,671 to 20,242 bit/s
+    motor    11 of 20 replies good, 19,553 to 20,375 bit/s
+    pedals   0 of 20 replies good
+    display  20 of 20 replies good, 19,522 to 20,342 bit/s
     light    unplugged
 
     LOCATED: the nearest wire fault is between the display and the light.
       Check that stretch, its plugs and the light, then test again.
       Echo failed with it, in 15 polls: #1, #2, ..., #15
-      Echo good without it, in 12 polls: #16, #17, ..., #27
+      Echo good without it, in 80 polls: #16, #17, ..., #95
 
     FAULT: the wire rises too slowly. The limit is 10 us.
       Look for water or corrosion in the plugs, or a weak pull-up.
@@ -718,15 +720,16 @@ test "a quick search's clean run stops for a part's fault" with scenarios {
         #2   motor    echo SLOW, rise 40.0 us, 20 edges sent, 20 heard | NO REPLY
         #3   pedals   echo SLOW, rise 40.0 us, 18 edges sent, 18 heard | NO REPLY
 
-    SUSPECTED: no reply from the motor, though the tester's echo is good.
-      That's too few polls to be sure. Test again without --quick.
-      Evidence, from 2 polls: #17, #21
+    FAULT: no reply from the motor, though the tester's echo is good.
+      Check its plug and its power, then replace it.
+      Evidence, from 9 polls: #17, #21, #33, #41, #45, #65, #69, #73, #77
         #17  motor    echo good, rise 2.0 us | NO REPLY
         #21  motor    echo good, rise 2.0 us | NO REPLY
+        #33  motor    echo good, rise 2.0 us | NO REPLY
 
     FAULT: replies from the pedals keep time, but have wrong bits.
       Reload its firmware, or replace it.
-      Evidence, from 3 polls: #18, #22, #26
+      Evidence, from 20 polls: #18, #22, ..., #94
         #18  pedals   echo good, rise 2.0 us | GARBLED, bad checksum or framing
         #22  pedals   echo good, rise 2.0 us | GARBLED, bad checksum or framing
         #26  pedals   echo good, rise 2.0 us | GARBLED, bad checksum or framing
@@ -736,9 +739,60 @@ test "a quick search's clean run stops for a part's fault" with scenarios {
   })
 }
 
+test "a quick search's clean run waits on what would be a cut by hand, and stops at 20"
+    with scenarios {
+  arguments =
+    "--quick --locate --short ground@light --dead battery --dead pedals --dead display --rounds 30"
+  expected = """
+    run 1    0 of 15 echoes good, from #1, as far as the light, stopped after 3 of 30 rounds
+    run 2    80 of 80 echoes good, from #16, as far as the display, stopped after 20 of 30 rounds
+    battery  0 of 20 replies good
+    motor    20 of 20 replies good, 19,545 to 20,219 bit/s
+    pedals   0 of 20 replies good
+    display  0 of 20 replies good
+    light    unplugged
+
+    LOCATED: the nearest wire fault is between the display and the light.
+      Check that stretch, its plugs and the light, then test again.
+      Echo failed with it, in 15 polls: #1, #2, ..., #15
+      Echo good without it, in 80 polls: #16, #17, ..., #95
+
+    FAULT: the wire is shorted to ground.
+      Look for a pinched cable.
+      Evidence, from 15 polls: #1, #2, ..., #15
+        #1   battery  echo STUCK LOW, 18 edges sent, 0 heard | NO REPLY
+        #2   motor    echo STUCK LOW, 20 edges sent, 0 heard | NO REPLY
+        #3   pedals   echo STUCK LOW, 18 edges sent, 0 heard | NO REPLY
+
+    FAULT: no reply from the battery, though the tester's echo is good.
+      Check its plug and its power, then replace it.
+      Evidence, from 20 polls: #16, #20, ..., #92
+        #16  battery  echo good, rise 2.0 us | NO REPLY
+        #20  battery  echo good, rise 2.0 us | NO REPLY
+        #24  battery  echo good, rise 2.0 us | NO REPLY
+
+    FAULT: no reply from the pedals, though the tester's echo is good.
+      Check its plug and its power, then replace it.
+      Evidence, from 20 polls: #18, #22, ..., #94
+        #18  pedals   echo good, rise 2.0 us | NO REPLY
+        #22  pedals   echo good, rise 2.0 us | NO REPLY
+        #26  pedals   echo good, rise 2.0 us | NO REPLY
+
+    FAULT: no reply from the display, though the tester's echo is good.
+      Check its plug and its power, then replace it.
+      Evidence, from 20 polls: #19, #23, ..., #95
+        #19  display  echo good, rise 2.0 us | NO REPLY
+        #23  display  echo good, rise 2.0 us | NO REPLY
+        #27  display  echo good, rise 2.0 us | NO REPLY
+    """
+  with_tool(() => {
+    expect run_command(arguments) == CommandResult { exit_code: 1, stdout: "{expected}\n" }
+  })
+}
+
 test "whatever is wrong, --quick keeps the exit code, and its report agrees with its log" (
   seed: u32,
-  rounds: FewRounds,
+  rounds: QuickRounds,
   cable_fault: (CableFault, Part)?,
   unplugged: Part,
   locates: Bool,

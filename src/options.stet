@@ -23,7 +23,8 @@ type Unpluggable = Part where it is not :battery, "the battery can't be unplugge
 // If an echo fails, --locate unplugs the last part and runs again, until a run has only good echoes
 // or polls just the battery. It then names the stretch that has the nearest wire fault.
 // With --quick, each run stops after the first round, from the third on, after which its own polls
-// give a FAULT. --rounds is then the most rounds that it makes.
+// give a FAULT. But while they give one for a cut or for wrong bits, it doesn't stop before its
+// 20th round. --rounds is the most rounds that it makes.
 pub data Options {
   log: Bool,                          // print every poll
   rounds: Rounds = 8,                 // poll each part this many times

@@ -4,10 +4,10 @@ part of tester
 proof fn round_is_added(earlier: [Poll], polls: [Poll], last_part: Part, round: Int) {
   require round >= 0 and earlier.size == round * (Int(last_part) + 1)
   require polls.size == earlier.size + Int(last_part) + 1 and polls[..earlier.size] == earlier
-  claim if had_no_fault(earlier, last_part, round) { had_no_fault(polls, last_part, round) }
-  claim if had_no_fault(polls, last_part, round)
-      and (round < 2 or not gives_fault(polls, last_part)) {
-    had_no_fault(polls, last_part, round + 1)
+  claim if was_unsettled(earlier, last_part, round) { was_unsettled(polls, last_part, round) }
+  claim if was_unsettled(polls, last_part, round)
+      and (round < 2 or must_go_on(polls, last_part, round + 1)) {
+    was_unsettled(polls, last_part, round + 1)
   }
 }
 

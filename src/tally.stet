@@ -1,4 +1,5 @@
-// Tells whether a run's polls give a FAULT so far, in a time that doesn't grow with the run.
+// Tells whether a run's polls give a FAULT so far, and whether one is for a cut or for wrong bits,
+// in a time that doesn't grow with the run.
 part of diagnosis
 
 // How many of one part's replies went wrong in each way.
@@ -10,6 +11,7 @@ pub type Tally {
   borderline: Int = 0,  // The echo was slow, but not on every rise.
   slow: Int = 0,
   replies: [BadReplies; 5] = [BadReplies {}; 5],  // by the part's position
+  reached: Size = 0,  // how many parts there are up to the farthest that has answered
 }
 
 // Whether it's the tally of just these polls.
@@ -17,7 +19,8 @@ pub spec fn Tally.is_of(self, polls: [Poll]) -> Bool {
   @shorted == polls.count(poll => poll.echo.verdict() is :stuck_low | :stuck_high | :erratic)
     and @borderline == polls.count(poll => is_borderline(poll))
     and @slow == polls.count(poll => poll.echo.verdict() is :slow and not is_borderline(poll))
-    and every part: Part { @replies[Int(part)].is_of(part, polls) }
+    and (every part: Part { @replies[Int(part)].is_of(part, polls) })
+    and every part: Part { (@reached <= Int(part)) == is_silent_from(Int(part), polls) }
 }
 
 spec fn BadReplies.is_of(self, part: Part, polls: [Poll]) -> Bool {
@@ -38,6 +41,7 @@ pub fn Tally.plus(self, poll: Poll) -> Tally {
     :slow => next.slow += 1
   }
 
+  if poll.reply is not :silence { next.reached = max(@reached, Int(poll.part) + 1) }
   edit own = next.replies[Int(poll.part)]
   match poll.reply {
     :good(_) => {}
@@ -56,6 +60,16 @@ pub fn Tally.shows_fault(self) -> Bool {
   if @shorted > 0 { return max(@shorted + @borderline, @slow) >= min_firm_polls }
   if @borderline + @slow > 0 { return @borderline + @slow >= min_firm_polls }
   @replies.any(own => own.largest_finding() >= min_firm_polls)
+}
+
+// This too agrees with `diagnose` from the third round on.
+pub fn Tally.shows_cut_or_wrong_bits(self, last_part: Part) -> Bool {
+  if @shorted + @borderline + @slow > 0 { return false }
+  @reached < Int(last_part) or @replies.any(own => own.shows_wrong_bits())
+}
+
+fn BadReplies.shows_wrong_bits(self) -> Bool {
+  @garbled >= @overlapped and @garbled >= min_firm_polls
 }
 
 fn BadReplies.largest_finding(self) -> Int {

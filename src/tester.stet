@@ -33,8 +33,18 @@ const max_reply_time = 200 * timing.nominal_bit
 // Even a quick run doesn't stop before it has made this many rounds.
 const min_quick_rounds = 3
 
+// In fewer rounds than this, a flaky part could pass for a cut, and a twin for wrong bits.
+const min_lookalike_rounds = 20
+
+// Whether a quick run has seen enough to stop, once it has made `rounds_made` whole rounds.
+fn is_settled(tally: Tally, rounds_made: Int, last_part: Part) -> Bool {
+  rounds_made >= min_quick_rounds
+    and tally.shows_fault()
+    and (rounds_made >= min_lookalike_rounds or not tally.shows_cut_or_wrong_bits(last_part))
+}
+
 // Polls every part as far as `last_part` in turn, `rounds` times over. A quick run stops sooner if
-// its polls give a fault.
+// its polls settle a fault.
 pub fn survey(rounds: Int, last_part: Part = :light, is_quick: Bool = false) -> List<Poll> {
   // No part is passed over or polled too often, and there's a result for each poll.
   spec part_count = Int(last_part) + 1
@@ -47,12 +57,13 @@ pub fn survey(rounds: Int, last_part: Part = :light, is_quick: Bool = false) -> 
   claim every index, call in poll.calls { call.result == result[index] }
 
   // A quick run stops after the first round, from the third on, after which its polls give a fault.
+  // But until the 20th, it goes on while they give one for a cut or for wrong bits.
   claim if result.size < full_size {
     result.size >= 3 * part_count and gives_fault(result, last_part)
   }
 
   claim if is_quick {
-    had_no_fault(result, last_part, result.size / part_count - 1)
+    was_unsettled(result, last_part, result.size / part_count - 1)
   }
 
   // Nobody is sent after a cut or wrong bits by a run that stopped early with under 20 rounds.
@@ -72,9 +83,8 @@ pub fn survey(rounds: Int, last_part: Part = :light, is_quick: Bool = false) -> 
     invariant every index, call in poll.calls { call.result == polls[index] }
     invariant every index, polled in polls { Int(polled.part) == index % part_count }
     invariant tally.is_of(polls)
-    invariant if is_quick { had_no_fault(polls, last_part, round) }
+    invariant if is_quick { was_unsettled(polls, last_part, round) }
 
-    may_stop = is_quick and round + 1 >= min_quick_rounds
     spec earlier = polls
     for at, part in Part.all[..Int(last_part) + 1] {
       invariant polls.size == earlier.size + at and polls[..earlier.size] == earlier
@@ -83,14 +93,14 @@ pub fn survey(rounds: Int, last_part: Part = :light, is_quick: Bool = false) -> 
       invariant every index, polled in polls { Int(polled.part) == index % part_count }
       invariant tally.is_of(polls)
       invariant if at == part_count
-          and (round == rounds - 1 or (may_stop and tally.shows_fault())) {
+          and (round == rounds - 1 or (is_quick and is_settled(tally, round + 1, last_part))) {
         has_just_watched()
       }
 
       ends_run: EndsRun = if part == last_part and round == rounds - 1 {
         :yes
-      } else if part == last_part and may_stop {
-        :if_fault(tally)
+      } else if part == last_part and is_quick {
+        :if_settled(tally, round + 1)
       } else {
         :no
       }
@@ -102,8 +112,8 @@ pub fn survey(rounds: Int, last_part: Part = :light, is_quick: Bool = false) -> 
     }
 
     // If the long probe failed, there may no longer be a fault, and then the run goes on.
-    stops = may_stop and tally.shows_fault()
-    prove if may_stop { stops == gives_fault(polls, last_part) } by {
+    stops = is_quick and is_settled(tally, round + 1, last_part)
+    prove if is_quick and round >= 2 { stops == not must_go_on(polls, last_part, round + 1) } by {
       last_part_is_polled(polls, last_part)
       diagnosis.tally_is_right(tally, polls, last_part)
     }
@@ -115,12 +125,17 @@ pub fn survey(rounds: Int, last_part: Part = :light, is_quick: Bool = false) -> 
   polls
 }
 
-// Whether a run's polls gave no fault after any round from the third to `last_round`.
-spec fn had_no_fault(polls: [Poll], last_part: Part, last_round: Int) -> Bool {
+// Whether a run had to go on after each round from the third to `last_round`.
+spec fn was_unsettled(polls: [Poll], last_part: Part, last_round: Int) -> Bool {
   every round in 3..=last_round {
     end = round * (Int(last_part) + 1)
-    end <= polls.size and not gives_fault(polls[..end], last_part)
+    end <= polls.size and must_go_on(polls[..end], last_part, round)
   }
+}
+
+spec fn must_go_on(polls: [Poll], last_part: Part, rounds_made: Int) -> Bool {
+  not gives_fault(polls, last_part)
+    or (rounds_made < 20 and gives_cut_or_wrong_bits(polls, last_part))
 }
 
 // Whether the latest probe was the long one, with 50 ms low and 50 ms high.
@@ -132,13 +147,14 @@ spec fn has_just_watched() -> Bool {
 pub type EndsRun =
   | no
   | yes
-  | if_fault(Tally)  // It is if it gives a fault, together with the polls before it.
+  // It is if it settles a fault, together with the polls before it.
+  | if_settled(earlier: Tally, rounds_made: Int)
 
 fn EndsRun.applies_to(self, polled: Poll) -> Bool {
   match self {
     :no => false
     :yes => true
-    :if_fault(earlier) => earlier.plus(polled).shows_fault()
+    :if_settled(earlier, rounds_made) => is_settled(earlier.plus(polled), rounds_made, polled.part)
   }
 }
 

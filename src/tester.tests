@@ -242,11 +242,16 @@ fn has_fault(polls: [Poll], last_part: Part) -> Bool {
   diagnosis.diagnose(polls, last_part).any(finding => finding.is_fault())
 }
 
-type FewRounds = Int where 1 <= it <= 12
+fn has_cut_or_wrong_bits(polls: [Poll], last_part: Part) -> Bool {
+  diagnosis.diagnose(polls, last_part)
+    .any(finding => finding.is_fault() and finding.cause is :cut_before(_) | :part(_, :garbled))
+}
+
+type FewRounds = Int where 1 <= it <= 24
 type Rise = Int where 1_000 <= it <= 1_000_000
 type FewDefects = List<(Part, Defect)> where it.size <= 4
 
-test "a quick run stops at the first round, from the third on, that gives a fault" (
+test "a quick run stops at the first round, from the third on, that settles a fault" (
   seed: Int,
   rounds: FewRounds,
   last_part: Part,
@@ -261,7 +266,13 @@ test "a quick run stops at the first round, from the third on, that gives a faul
 
   part_count = Int(last_part) + 1
   var due = min(3, rounds)
-  while due < rounds and not has_fault(polls[..due * part_count], last_part) { due += 1 }
+  while due < rounds {
+    so_far = polls[..due * part_count]
+    must_wait = due < 20 and has_cut_or_wrong_bits(so_far, last_part)
+    if has_fault(so_far, last_part) and not must_wait { break }
+    due += 1
+  }
+
   expect polls.size == due * part_count
 }
 
@@ -323,4 +334,12 @@ test "a quick run goes on if the watch takes its fault away" {
   polls = run_of(setup, 20, :battery, is_quick: true)
   expect polls[..3] == run_of(setup, 3, :battery) and not has_fault(polls[..3], :battery)
   expect 3 < polls.size < 20 and has_fault(polls, :battery)
+}
+
+test "a quick run that waits on a cut or wrong bits is the plain run of 20 rounds" (seed: Int) {
+  setup = each(
+    Setup { seed, cut_before: :display, defects: [(:battery, :dead)] },
+    Setup { seed, defects: [(:motor, :garbled), (:pedals, :flaky), (:light, :dead)] },
+  )
+  expect run_of(setup, each(20, 21, 1_000), :light, is_quick: true) == run_of(setup, 20, :light)
 }

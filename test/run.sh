@@ -28,6 +28,7 @@ expect_exit 0 "$PROGRAM" --help
 expect_text out usage
 expect_text out '--short ground@display'
 expect_text out 'With --quick'
+expect_text out '20th round'
 
 # A million polls.
 expect_exit 1 "$PROGRAM" --rounds 200000 --dead display
