@@ -912,3 +912,74 @@ test "--quick doesn't take a twin for wrong bits" with scenarios {
     expect run_command(arguments) == CommandResult { exit_code: 1, stdout: "{expected}\n" }
   })
 }
+
+test "a lone part's rare reply out of step isn't taken for a twin" with scenarios {
+  arguments = "--garble motor --drift motor=-20 --rounds 1000 --seed 350"
+  expected = """
+    wire     5000 of 5000 echoes good
+    battery  1000 of 1000 replies good, 19,479 to 20,471 bit/s
+    motor    0 of 1000 replies good
+    pedals   1000 of 1000 replies good, 19,482 to 20,482 bit/s
+    display  1000 of 1000 replies good, 19,465 to 20,496 bit/s
+    light    1000 of 1000 replies good, 19,382 to 20,549 bit/s
+
+    FAULT: replies from the motor keep time, but have wrong bits.
+      Reload its firmware, or replace it.
+      Evidence, from 1,000 polls: #2, #7, ..., #4997
+        #2   motor    echo good, rise 2.0 us | GARBLED, bad checksum or framing
+        #7   motor    echo good, rise 2.0 us | GARBLED, bad checksum or framing
+        #12  motor    echo good, rise 2.0 us | GARBLED, bad checksum or framing
+    """
+  with_tool(() => {
+    expect run_command(arguments) == CommandResult { exit_code: 1, stdout: "{expected}\n" }
+  })
+}
+
+test "five garbled replies take in one that's out of step" with scenarios {
+  arguments = "--garble motor --drift motor=-20 --rounds 6 --seed 429"
+  expected = """
+    wire     30 of 30 echoes good
+    battery  6 of 6 replies good, 19,767 to 20,170 bit/s
+    motor    0 of 6 replies good
+    pedals   6 of 6 replies good, 19,883 to 20,169 bit/s
+    display  6 of 6 replies good, 19,873 to 20,460 bit/s
+    light    6 of 6 replies good, 19,451 to 20,373 bit/s
+
+    FAULT: replies from the motor keep time, but have wrong bits.
+      Reload its firmware, or replace it.
+      Evidence, from 6 polls: #2, #7, #12, #17, #22, #27
+        #2   motor    echo good, rise 2.0 us | GARBLED, bad checksum or framing
+        #7   motor    echo good, rise 2.0 us | GARBLED, bad checksum or framing
+        #12  motor    echo good, rise 2.0 us | OUT OF STEP, a pulse of 3.29 bits at bit 61
+    """
+  with_tool(() => {
+    expect run_command(arguments) == CommandResult { exit_code: 1, stdout: "{expected}\n" }
+  })
+}
+
+test "four garbled replies don't take in one that's out of step" with scenarios {
+  arguments = "--garble motor --drift motor=-20 --rounds 5 --seed 429"
+  expected = """
+    wire     25 of 25 echoes good
+    battery  5 of 5 replies good, 19,767 to 20,170 bit/s
+    motor    0 of 5 replies good
+    pedals   5 of 5 replies good, 19,883 to 20,169 bit/s
+    display  5 of 5 replies good, 19,873 to 20,460 bit/s
+    light    5 of 5 replies good, 19,451 to 20,313 bit/s
+
+    FAULT: replies from the motor keep time, but have wrong bits.
+      Reload its firmware, or replace it.
+      Evidence, from 4 polls: #2, #7, #17, #22
+        #2   motor    echo good, rise 2.0 us | GARBLED, bad checksum or framing
+        #7   motor    echo good, rise 2.0 us | GARBLED, bad checksum or framing
+        #17  motor    echo good, rise 2.0 us | GARBLED, bad checksum or framing
+
+    SUSPECTED: two parts answer together at the address of the motor.
+      That's too few polls to be sure. Test again with more --rounds.
+      Evidence, from 1 poll: #12
+        #12  motor    echo good, rise 2.0 us | OUT OF STEP, a pulse of 3.29 bits at bit 61
+    """
+  with_tool(() => {
+    expect run_command(arguments) == CommandResult { exit_code: 1, stdout: "{expected}\n" }
+  })
+}

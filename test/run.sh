@@ -43,6 +43,11 @@ expect_text out 'Echo failed with it, in 140,000 polls: #840001, #840002, ..., #
 expect_text out 'Evidence, from 980,000 polls: #1, #2, ..., #980000'
 test "$(grep -c '^[A-Z]' out)" = 3
 
+# Eight of the motor's replies are out of step, though it has no twin.
+expect_exit 1 "$PROGRAM" --garble motor --drift motor=-20 --rounds 50000
+expect_text out 'from 50,000 polls: #2, #7, ..., #249997'
+test "$(grep -c '^[A-Z]' out)" = 1
+
 # --quick would take hours over these if it judged all the polls afresh after each round. The first
 # is a sound bicycle, and the second has a suspicion from its 387th round on.
 expect_exit 0 "$PROGRAM" --rounds 200000
