@@ -41,8 +41,7 @@ spec fn supports(poll: Poll, cause: Cause) -> Bool {
     :part(part, fault) => echo is :good and poll.part == part and match fault {
       :silent => poll.reply is :silence
       :wrong_rate => poll.reply is :wrong_rate(_)
-      :collision => poll.reply is :overlapped(_) | :garbled
-      :garbled => poll.reply is :garbled
+      :collision | :garbled => poll.reply is :overlapped(_) | :garbled
     }
   }
 }
@@ -64,7 +63,8 @@ spec fn fits_run(cause: Cause, polls: [Poll], procedure: Procedure) -> Bool {
       :silent => procedure is not :single_run(last_part)
         or last_part is :battery
         or not is_silent_from(min(Int(part), Int(last_part) - 1), polls)
-      :collision => any poll in polls { poll.part == part and poll.reply is :overlapped(_) }
+      :collision => not is_garbled_five_to_one(part, polls)
+        and any poll in polls { poll.part == part and poll.reply is :overlapped(_) }
       :wrong_rate | :garbled => true
     }
   }
@@ -96,13 +96,16 @@ spec fn is_cut_before(first: Part, polls: [Poll], last_part: Part) -> Bool {
     and (first is :battery or not is_silent_from(Int(first) - 1, polls))
 }
 
-// Whether a finding has to cite a poll. Two kinds of poll support two causes each. A garbled reply
-// counts toward a collision only if more of that part's replies were out of step, and a borderline
-// echo counts toward a short only if the run shows one.
+// Whether a finding has to cite a poll. Three kinds of poll support two causes each. A garbled
+// reply counts toward a collision only if more of that part's replies were out of step. One that's
+// out of step counts toward wrong bits only if at least five times as many were garbled. A
+// borderline echo counts toward a short only if the run shows one.
 spec fn counts_toward(poll: Poll, cause: Cause, polls: [Poll]) -> Bool {
   supports(poll, cause)
     and if cause is :part(part, fault) and poll.reply is :garbled {
       (fault is :collision) == is_mostly_out_of_step(part, polls)
+    } else if cause is :part(part, fault) and poll.reply is :overlapped(_) {
+      (fault is :garbled) == is_garbled_five_to_one(part, polls)
     } else if is_borderline(poll) {
       (cause is :wire(:passing_short)) == has_short(polls)
     } else {
@@ -126,6 +129,11 @@ spec fn is_ascending(numbers: [Int]) -> Bool {
 spec fn is_mostly_out_of_step(part: Part, polls: [Poll]) -> Bool {
   polls.count(poll => poll.part == part and poll.reply is :overlapped(_))
     > polls.count(poll => poll.part == part and poll.reply is :garbled)
+}
+
+spec fn is_garbled_five_to_one(part: Part, polls: [Poll]) -> Bool {
+  polls.count(poll => poll.part == part and poll.reply is :garbled)
+    >= 5 * polls.count(poll => poll.part == part and poll.reply is :overlapped(_))
 }
 
 spec fn is_silent_from(position: Int, polls: [Poll]) -> Bool {
@@ -189,6 +197,12 @@ pub fn diagnose(polls: [Poll], last_part: Part = :light) -> List<Finding> {
 
   // The run's other polls don't contradict a finding.
   claim every finding in result { fits_run(finding.cause, polls, :single_run(last_part)) }
+
+  // No part is said to have a twin when its garbled replies outnumber those out of step five to
+  // one.
+  claim every finding in result {
+    if finding.cause is :part(part, :collision) { not is_garbled_five_to_one(part, polls) }
+  }
 
   // A short can delay a rise. So if there's one, a poll that had any rise within the limit is no
   // evidence of slow edges.

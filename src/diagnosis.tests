@@ -271,3 +271,32 @@ test "a tally shows a fault just when the diagnosis has one" (
 test "a tally agrees about a cut by the third round" (cut_before: Part, last_part: Part) {
   expect_tally_agrees(Stand(Setup { cut_before }, 3).run(last_part), last_part)
 }
+
+type Count = Int where 0 <= it <= 40
+type SmallCount = Int where 0 <= it <= 8
+
+test "a part's spoiled replies are shared out by its own counts" (
+  counts: [(Count, SmallCount); 5],
+) {
+  var polls = List<Poll>(), expected = Map<Cause, Int>()
+  for part in Part.all {
+    (garbled, out_of_step) = counts[Int(part)]
+    for at in 0..garbled + out_of_step {
+      kind: ReplyKind = if at < out_of_step { :overlapped } else { :garbled }
+      polls.push(Poll { part, echo: sound_echo, reply: kind.reply })
+    }
+
+    (wrong_bits, collision) = if garbled >= 5 * out_of_step {
+      (garbled + out_of_step, 0)
+    } else if out_of_step > garbled {
+      (0, garbled + out_of_step)
+    } else {
+      (garbled, out_of_step)
+    }
+
+    if wrong_bits > 0 { expected[:part(part, :garbled)] = wrong_bits }
+    if collision > 0 { expected[:part(part, :collision)] = collision }
+  }
+
+  expect Map.of(diagnose(polls), finding => (finding.cause, finding.cited.size)) == expected
+}

@@ -983,3 +983,13 @@ test "four garbled replies don't take in one that's out of step" with scenarios 
     expect run_command(arguments) == CommandResult { exit_code: 1, stdout: "{expected}\n" }
   })
 }
+
+test "a search weighs a part's garbled replies in its clean run alone" with scenarios {
+  faults = "--garble motor --drift motor=-20 --seed 670 --chafe ground@light"
+  (rounds, has_twin) = each((5, true), (6, false))
+  with_tool(() => {
+    run = run_command("--locate --log --rounds {rounds} {faults}")
+    expect run.stdout.contains("OUT OF STEP") and run.stdout.contains("answer together") == has_twin
+    reader.expect_report_fits_log(run.stdout, run.exit_code)
+  })
+}

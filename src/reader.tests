@@ -192,7 +192,15 @@ fn bears_out(line: Str, headline: Str, log: [Str]) -> Bool {
   if not headline.contains("the {part_in(line)}") { return false }
   if headline.contains("no reply from") { return line.contains("NO REPLY") }
   if headline.contains("bit rate") { return line.contains("WRONG RATE") }
-  if headline.contains("wrong bits") { return line.contains("GARBLED") }
+
+  own = log.filter(other => part_in(other) == part_in(line))
+  is_lone = own.count(other => other.contains("GARBLED"))
+    >= 5 * own.count(other => other.contains("OUT OF STEP"))
+  if headline.contains("wrong bits") {
+    return line.contains("GARBLED") or (is_lone and line.contains("OUT OF STEP"))
+  }
+
   headline.contains("answer together")
+    and not is_lone
     and (line.contains("OUT OF STEP") or line.contains("GARBLED"))
 }
