@@ -22,6 +22,8 @@
 8. Every part that's plugged in is polled equally often in a run, and never more often than
    `--rounds` says.
 9. `--quick` never changes the exit code.
+10. No part is said to have a twin when its garbled replies in a run outnumber those out of step by
+    five to one or more.
 
 ## Other rules
 - A reply is within the clock tolerance if every bit of it is sent at 18,000 to 22,000 bit/s, and
@@ -49,6 +51,8 @@
   aren't. But once `--locate` has felt a fault beyond them, the cable can't be cut, and each is
   blamed by itself.
 - Garbled replies count toward a collision if more of that part's replies were out of step.
+  Replies out of step count toward wrong bits if it has at least five times as many garbled ones in
+  that run. Either way, a poll's own line still says GARBLED or OUT OF STEP.
 - Noise on the edges can put a measured rate out by 30 bit/s, and the part gets the benefit of that
   doubt. So a measured rate is allowed from 17,970 to 22,030 bit/s.
 - A reply that wanders by more than 5% is still good if it decodes, and its average rates over its

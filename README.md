@@ -139,7 +139,9 @@ They need a clock that reads from 0 to 146 years, which is checked as the tester
 - Every finding cites at least one poll. It cites all the polls that show its fault, once each, and
   no others.
 - A part's garbled replies count toward a collision if it had more replies out of step than garbled.
-  A slow echo that had a rise within 10 us counts toward a short if the run shows one.
+  Its replies out of step count toward wrong bits if it had at least five times as many garbled, and
+  it's then never said to have a twin.
+- A slow echo that had a rise within 10 us counts toward a short if the run shows one.
 - Every poll that went wrong is cited by exactly one finding, and no cause has two findings.
 - A short is put down to ground or to the supply only if every echo in the run was stuck there.
 - A cut is blamed in place of silent parts exactly when every echo was good, and the last two or

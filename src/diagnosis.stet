@@ -358,6 +358,7 @@ type Overview {
   is_always_high: Bool,
   cut_before: Part?,
   overlapping: List<Part>,
+  garbling: List<Part>,
 }
 
 fn Overview.new(polls: [Poll], procedure: Procedure) -> Overview {
@@ -368,6 +369,7 @@ fn Overview.new(polls: [Poll], procedure: Procedure) -> Overview {
     is_always_high: polls.all(poll => poll.echo.verdict() is :stuck_high),
     cut_before: if procedure is :single_run(last_part) { find_cut(polls, last_part) } else { none },
     overlapping: Part.all.filter(part => is_mostly_overlapped(part, polls)),
+    garbling: Part.all.filter(part => is_nearly_always_garbled(part, polls)),
   }
 }
 
@@ -375,6 +377,16 @@ fn Overview.new(polls: [Poll], procedure: Procedure) -> Overview {
 fn is_mostly_overlapped(part: Part, polls: [Poll]) -> Bool {
   overlapped = polls.count(poll => poll.part == part and poll.reply is :overlapped(_))
   overlapped > polls.count(poll => poll.part == part and poll.reply is :garbled)
+}
+
+// A lone sender with wrong bits and a sliding clock is out of step now and then. It's taken to be
+// alone if it has at least this many garbled replies for each of those.
+const lone_sender_ratio = 5
+
+fn is_nearly_always_garbled(part: Part, polls: [Poll]) -> Bool {
+  overlapped = polls.count(poll => poll.part == part and poll.reply is :overlapped(_))
+  polls.count(poll => poll.part == part and poll.reply is :garbled)
+    >= lone_sender_ratio * overlapped
 }
 
 // If the last two or more parts on the cable never answer, one cut is likelier than several deaths.
@@ -411,7 +423,7 @@ fn Overview.explain_reply(self, poll: Poll) -> Cause? {
     :good(_) => return none
     :silence => :silent
     :wrong_rate(_) => :wrong_rate
-    :overlapped(_) => :collision
+    :overlapped(_) => if @garbling.has(poll.part) { :garbled } else { :collision }
     // Two senders that happen to be in step spoil the bits and leave the timing clean.
     :garbled => if @overlapping.has(poll.part) { :collision } else { :garbled }
   }

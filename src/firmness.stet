@@ -192,8 +192,10 @@ proof fn replies_are_counted(own: BadReplies, part: Part, polls: [Poll]) {
     polls.count(poll => counts_toward(poll, :part(part, fault), polls)) == match fault {
       :silent => own.silent
       :wrong_rate => own.wrong_rate
-      :collision => own.overlapped + if own.overlapped > own.garbled { own.garbled } else { 0 }
-      :garbled => if own.overlapped > own.garbled { 0 } else { own.garbled }
+      :collision => (if own.garbled >= 5 * own.overlapped { 0 } else { own.overlapped })
+        + if own.overlapped > own.garbled { own.garbled } else { 0 }
+      :garbled => (if own.overlapped > own.garbled { 0 } else { own.garbled })
+        + if own.garbled >= 5 * own.overlapped { own.overlapped } else { 0 }
     }
   } by {
     cases fault

@@ -72,6 +72,8 @@ fn BadReplies.shows_wrong_bits(self) -> Bool {
   @garbled >= @overlapped and @garbled >= min_firm_polls
 }
 
+// It leaves out any replies out of step that count toward wrong bits. Those only join five or more
+// garbled ones, which make a fault already.
 fn BadReplies.largest_finding(self) -> Int {
   spoiled = if @overlapped > @garbled { @overlapped + @garbled } else { @garbled }
   max(spoiled, max(@silent, @wrong_rate))
