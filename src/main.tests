@@ -993,3 +993,17 @@ test "a search weighs a part's garbled replies in its clean run alone" with scen
     reader.expect_report_fits_log(run.stdout, run.exit_code)
   })
 }
+
+test "more than 200,000 rounds are refused" with scenarios {
+  // Each of these would stop after a few rounds, if it ran.
+  arguments = each(
+    "--quick --dead display --rounds 200001",
+    "--quick --flaky motor --seed 2 --rounds 1000000000",
+    "--quick --dead display --rounds 99999999999999999999",
+    "--quick --dead display --rounds=+99999999999999999999",
+  )
+  message = "bikebus: --rounds: must be at most 200000 (see --help)\n"
+  with_tool(() => {
+    expect run_command(arguments) == CommandResult { exit_code: 2, stderr: message }
+  })
+}
