@@ -27,6 +27,9 @@ fn main() -> u8 {
     }
   }
 
+  // Every poll is kept to be cited, so no run is asked for more than 200,000 rounds.
+  claim before tester.survey(rounds) { 1 <= rounds <= 200_000 }
+
   // It prints the report on those polls.
   claim after tester.survey(rounds, last) returned polls {
     report.search_lines called
