@@ -20,7 +20,7 @@
 7. A run stops early only with `--quick`, and only if its own polls give a FAULT. One that stops
    early with a FAULT for a cut or for wrong bits has made at least 20 rounds.
 8. Every part that's plugged in is polled equally often in a run, and never more often than
-   `--rounds` says.
+   `--rounds` says. More than 200,000 rounds is a wrong command line.
 9. `--quick` never changes the exit code.
 10. No part is said to have a twin when its garbled replies in a run outnumber those out of step by
     five to one or more.

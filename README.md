@@ -32,8 +32,8 @@ There are other ways for a display to go quiet, and each has its own diagnosis:
     tmp/main --twin display --log  # two parts answer together; print every poll
 
 `--help` lists the rest. It exits with 0 for a healthy bicycle, 1 if it found anything, and 2 for a
-wrong command line. A million polls take about 4 seconds and 90 MB, since each poll's result is kept
-to be cited.
+wrong command line. `--rounds` goes up to 200,000, with or without `--quick`. That's a million polls,
+which take about 4 seconds and 90 MB, since each poll's result is kept to be cited.
 
 ## Finding where a wire fault lies
 
@@ -161,6 +161,7 @@ They need a clock that reads from 0 to 146 years, which is checked as the tester
 **When a run stops** (`survey` in src/tester.stet, and src/firmness.stet), alone or in a search:
 - It polls each part that's plugged in equally often, never more often than `--rounds` says, and no
   other part. Without `--quick`, or if every poll goes well, it makes all its rounds.
+- It's never asked for more than 200,000 rounds. The command line is checked for that as it's read.
 - It stops early only if it has made at least three rounds, and the diagnosis of its own polls has
   a FAULT. If one is for a cut or for wrong bits, it has made at least 20.
 - With `--quick`, it never goes on past a round at which that lets it stop.

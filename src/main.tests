@@ -39,6 +39,9 @@ test "a wrong command line is refused" with scenarios {
     ("--drift motor=-21", "--drift: must be from -20 to 20"),
     ("--rise 0", "--rise: must be from 1 to 1000"),
     ("--rounds 0", "--rounds: must be at least 1"),
+    ("--rounds -99999999999999999999", "--rounds is out of range"),
+    ("--rounds=", "--rounds has to be an integer"),
+    ("--seed 99999999999999999999", "--seed is out of range"),
     ("--dead bell", "--dead has to be one of battery, motor, pedals, display, light"),
     ("--short ground --chafe supply", "--short and --chafe can't be used together"),
     ("--short ground@motor --chafe supply@light", "--short and --chafe can't be used together"),
@@ -568,9 +571,9 @@ test "--quick gives a sound bicycle all its rounds" with scenarios {
 
 test "--quick waits for a flaky part's third silence, however many rounds it may make"
     with scenarios {
-  arguments = "--quick --flaky motor --seed 2 --rounds 1000000000"
+  arguments = "--quick --flaky motor --seed 2 --rounds 200000"
   expected = """
-    wire     25 of 25 echoes good, stopped after 5 of 1000000000 rounds
+    wire     25 of 25 echoes good, stopped after 5 of 200000 rounds
     battery  5 of 5 replies good, 19,578 to 20,342 bit/s
     motor    2 of 5 replies good, 19,626 to 19,969 bit/s
     pedals   5 of 5 replies good, 19,819 to 20,398 bit/s

@@ -6,7 +6,8 @@ import ./bike/node { Defect, DriftPercent, RatePercent }
 import ./parts { Part }
 import ./timing
 
-type Rounds = Int where it >= 1, "must be at least 1"
+// Every poll is kept to be cited, so the rounds set how much memory a run takes.
+type Rounds = Int where it >= 1, "must be at least 1", it <= 200_000, "must be at most 200000"
 
 // A wire that takes much longer to rise can't be told from one that's shorted to ground.
 type RiseMicros = Int where 1 <= it <= 1000, "must be from 1 to 1000"
@@ -27,7 +28,7 @@ type Unpluggable = Part where it is not :battery, "the battery can't be unplugge
 // 20th round. --rounds is the most rounds that it makes.
 pub data Options {
   log: Bool,                          // print every poll
-  rounds: Rounds = 8,                 // poll each part this many times
+  rounds: Rounds = 8,                 // poll each part this many times, up to 200000
   quick: Bool,                        // stop polling once a fault is certain
   locate: Bool,                       // find a wire fault's stretch by unplugging the parts
   unplug: Unpluggable?,               // take off any part but the battery
@@ -61,8 +62,24 @@ pub Options is cli.Cli {
 // Returns the options, and the bicycle that they describe.
 pub fn parse(words: [Str]) -> (Options, Setup) {
   (plain_words, places) = split_places(words)
-  chosen = cli.parse<Options>("bikebus", plain_words)
+  chosen = cli.parse<Options>("bikebus", plain_words) catch e { fail reworded(e, plain_words) }
   (chosen, chosen.setup(places))
+}
+
+// std/cli refuses some values before our own rules see them, and so doesn't give the real reason.
+fn reworded(take refusal: cli.Error, words: [Str]) -> cli.Error {
+  at = refusal.position else return refusal
+  value = words[at].trim_prefix("{refusal.name}=")
+  if refusal.name == "--rounds" and is_too_large_for_int(value) {
+    return cli.invalid("bikebus", "--rounds: must be at most 200000")
+  }
+
+  refusal
+}
+
+fn is_too_large_for_int(number: Str) -> Bool {
+  digits = number.trim_prefix("+")
+  not digits.is_empty() and digits.bytes.all(byte => byte.is_digit()) and digits.to_int() is none
 }
 
 // The farthest part that's plugged in.

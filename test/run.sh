@@ -29,6 +29,11 @@ expect_text out usage
 expect_text out '--short ground@display'
 expect_text out 'With --quick'
 expect_text out '20th round'
+expect_text out 'up to 200000'
+
+expect_exit 2 "$PROGRAM" --rounds 200001
+expect_text err '--rounds: must be at most 200000'
+test ! -s out
 
 # A million polls.
 expect_exit 1 "$PROGRAM" --rounds 200000 --dead display
