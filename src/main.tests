@@ -48,7 +48,7 @@ test "a wrong command line is refused" with scenarios {
     ("--short frame", "--short has to be one of ground, supply"),
     ("--chafe frame@motor", "--chafe has to be one of ground, supply"),
     ("--unplug battery", "--unplug: the battery can't be unplugged"),
-    ("--unplug bell", "--unplug has to be one of battery, motor, pedals, display, light"),
+    ("--unplug bell", "--unplug has to be one of motor, pedals, display, light"),
     ("--rise slow", "--rise has to be an integer"),
     ("--rise 1001@motor", "--rise: must be from 1 to 1000"),
     ("--rounds 3@motor", "--rounds has to be an integer"),
