@@ -1010,3 +1010,21 @@ test "more than 200,000 rounds are refused" with scenarios {
     expect run_command(arguments) == CommandResult { exit_code: 2, stderr: message }
   })
 }
+
+test "an option takes just the choices that --help and its refusal offer" with scenarios {
+  with_tool(() => {
+    lines = run_command("--help").stdout.lines().filter(line => line.contains("(one of "))
+    expect lines.size == 8
+    for line in lines {
+      option = line.trim().cut(' ').0
+      offered = line.cut_text("(one of ").1?.cut(')').0 else panic("{line} offers nothing")
+      expect run_command("{option} wheel").stderr
+        == "bikebus: {option} has to be one of {offered} (see --help)\n"
+
+      for choice in Part.all.map(part => "{part.name}") + Rail.all.map(rail => "{rail.name}") {
+        is_taken = run_command("--rounds 1 {option} {choice}").exit_code != 2
+        expect (option, choice, is_taken) == (option, choice, offered.split_text(", ").has(choice))
+      }
+    }
+  })
+}
