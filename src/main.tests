@@ -48,6 +48,7 @@ test "a wrong command line is refused" with scenarios {
     ("--short frame", "--short has to be one of ground, supply"),
     ("--chafe frame@motor", "--chafe has to be one of ground, supply"),
     ("--unplug battery", "--unplug: the battery can't be unplugged"),
+    ("--unplug=battery", "--unplug: the battery can't be unplugged"),
     ("--unplug bell", "--unplug has to be one of motor, pedals, display, light"),
     ("--rise slow", "--rise has to be an integer"),
     ("--rise 1001@motor", "--rise: must be from 1 to 1000"),
@@ -1026,5 +1027,13 @@ test "an option takes just the choices that --help and its refusal offer" with s
         expect (option, choice, is_taken) == (option, choice, offered.split_text(", ").has(choice))
       }
     }
+  })
+}
+
+test "--unplug leaves just the parts before the one that it names" with scenarios {
+  unplugged = each(Part.all[1..])
+  with_tool(() => {
+    summary = run_command("--rounds 1 --unplug {unplugged.name}").stdout.lines()[1..6]
+    for at, line in summary { expect line.ends_with("unplugged") == (at >= Int(unplugged)) }
   })
 }

@@ -12,7 +12,13 @@ type Rounds = Int where it >= 1, "must be at least 1", it <= 200_000, "must be a
 // A wire that takes much longer to rise can't be told from one that's shorted to ground.
 type RiseMicros = Int where 1 <= it <= 1000, "must be from 1 to 1000"
 
-type Unpluggable = Part where it is not :battery, "the battery can't be unplugged"
+// Each part that can be unplugged, with the farthest one that's then left.
+table Unpluggable | last_left: Part {
+  motor           | :battery
+  pedals          | :motor
+  display         | :pedals
+  light           | :display
+}
 
 // Polls a simulated electric bicycle's parts over one wire, and says what's wrong and why.
 // The bicycle is sound unless options plant faults in it, which the tester isn't told about.
@@ -31,7 +37,7 @@ pub data Options {
   rounds: Rounds = 8,                 // poll each part this many times, up to 200000
   quick: Bool,                        // stop polling once a fault is certain
   locate: Bool,                       // find a wire fault's stretch by unplugging the parts
-  unplug: Unpluggable?,               // take off any part but the battery
+  unplug: Unpluggable?,               // take off a part and everything beyond it
   seed: Int = 1,                      // choose the bicycle's clocks and luck
   short: Rail?,                       // short the wire to a rail
   chafe: Rail?,                       // let the wire touch a rail now and then
@@ -66,12 +72,16 @@ pub fn parse(words: [Str]) -> (Options, Setup) {
   (chosen, chosen.setup(places))
 }
 
-// std/cli refuses some values before our own rules see them, and so doesn't give the real reason.
+// Gives the reason for two values that std/cli refuses before any `where` of ours could see them.
 fn reworded(take refusal: cli.Error, words: [Str]) -> cli.Error {
   at = refusal.position else return refusal
   value = words[at].trim_prefix("{refusal.name}=")
   if refusal.name == "--rounds" and is_too_large_for_int(value) {
     return cli.invalid("bikebus", "--rounds: must be at most 200000")
+  }
+
+  if refusal.name == "--unplug" and value == "battery" {
+    return cli.invalid("bikebus", "--unplug: the battery can't be unplugged")
   }
 
   refusal
@@ -83,10 +93,7 @@ fn is_too_large_for_int(number: Str) -> Bool {
 }
 
 // The farthest part that's plugged in.
-pub fn Options.last_part(self) -> Part {
-  unplugged = @unplug else return :light
-  unplugged.previous() else panic("the battery can't be unplugged")
-}
+pub fn Options.last_part(self) -> Part { @unplug?.last_left else :light }
 
 // What follows the @ in an option's value, by the option's name.
 type Places = Map<Text, Text?>
