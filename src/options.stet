@@ -34,7 +34,7 @@ table Unpluggable | last_left: Part {
 // 20th round. --rounds is the most rounds that it makes.
 pub data Options {
   log: Bool,                          // print every poll
-  rounds: Rounds = 8,                 // poll each part this many times, up to 200000
+  rounds: Rounds = 8,                 // poll each part this many times
   quick: Bool,                        // stop polling once a fault is certain
   locate: Bool,                       // find a wire fault's stretch by unplugging the parts
   unplug: Unpluggable?,               // take off a part and everything beyond it

@@ -29,7 +29,7 @@ expect_text out usage
 expect_text out '--short ground@display'
 expect_text out 'With --quick'
 expect_text out '20th round'
-expect_text out 'up to 200000'
+expect_text out '(1 to 200000)'
 
 expect_exit 2 "$PROGRAM" --rounds 200001
 expect_text err '--rounds: must be at most 200000'
