@@ -1,11 +1,7 @@
 # Notes
 
 ## Open questions
-- May a `--quick` run on a chafed wire differ from the full run? The parts are to keep their clocks
-  and luck, but a run that stopped without the long watch could miss the chafe, blame a part and
-  break rule 6. So we watch before stopping. If the watch fails and leaves no FAULT, rule 7 makes
-  the run go on, 100 ms later than the full run, and its remaining polls have other luck.
-  `--quick --dead battery --chafe ground --unplug motor --log` is an example.
+None.
 
 ## Rules that must always hold
 1. On a clean wire, any reply within the clock tolerance decodes exactly.
@@ -40,7 +36,8 @@
 - It's an accepted limit that colliding parts can rarely pass for a short. If a twinned part is also
   very slow, their collision can sound like a request to a third part, which then answers over the
   tester's probe. So `--locate --seed 1484 --rounds 24 --twin battery --garble battery
-  --rate battery=-41 --drift battery=-20` names the light's stretch, on a sound cable.
+  --rate battery=-41 --drift battery=-20` names the light's stretch, on a sound cable. It can happen
+  even when neither is slow, as in `--twin battery --garble battery --rounds 1000 --seed 143`.
 - A finding with fewer than three polls is only SUSPECTED, and its advice is to test again: without
   `--quick` if any run in the report stopped early, and otherwise with more `--rounds`.
 - A short is put down to ground or to the supply only if the wire never moved in the whole run.
@@ -60,8 +57,8 @@
   `--drift motor=-11`, whose last bits are at about 17,800 bit/s, is called healthy.
 - If `--rate` or `--drift` names a part twice, the last one counts. A twin has none of its part's
   faults.
-- If `--short`, `--chafe`, `--rise` or `--unplug` is given twice, the last one counts, with its own
-  place or the default one.
+- If `--short`, `--chafe`, `--rise`, `--cut` or `--unplug` is given twice, the last one counts, with
+  its own place or the default one.
 - A cut lies at its stretch's far end, so a fault on that same stretch is still felt. One that's
   beyond the cut, or unplugged, has no effect.
 - `--unplug PART` leaves the other parts the clocks and luck that `--cut PART` gives them, and each
@@ -77,3 +74,6 @@
 - A run that stops early still ends with the long watch, which is part of its last poll's echo and
   counts toward whether it stops. If it was that poll's usual short probe that made the FAULT, the
   watch follows that probe, and the poll has two more edges sent.
+- If that watch fails and leaves no FAULT, the quick run goes on, and its remaining polls may have
+  other luck than the full run's. That's accepted, even if it leaves a chafe only SUSPECTED, as in
+  `--quick --chafe ground --dead battery --unplug motor --seed 17`.

@@ -85,6 +85,15 @@ doesn't stop before its 20th round, whatever other FAULT they give. It still mak
 It works with `--unplug`, and each run of `--locate` stops by its own polls. A sound bicycle gets
 all its rounds in the usual time, and the exit code is the same as without `--quick`.
 
+## When a report can mislead you
+
+- In a run of few rounds, a flaky part can pass for a cut, if it happens to miss every poll, or for
+  a sound part, if it happens to answer them all. A twin, which is a second part with the same
+  address, can pass for wrong bits. Test again with more `--rounds` before you replace anything.
+- A dead part passes if its twin answers, since the tester takes any reply from the right address.
+- In a very long run, a chafe can also be SUSPECTED of slow edges. Mend the chafe first, and then
+  test again.
+
 ## The bus
 
 The wire idles high, anyone can pull it low, and a bit lasts 50 us (20,000 bit/s). One poll is:

@@ -81,6 +81,7 @@ test "the last use of an option gives both its value and its place" with scenari
     expect run_command("--cut motor --rise 20@light --rise 40")
       == run_command("--cut motor --rise 40")
     expect run_command("--cut motor --rise 40 --rise 20@light") == run_command("--cut motor")
+    expect run_command("--cut motor --cut light") == run_command("--cut light")
   })
 }
 
