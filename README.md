@@ -32,8 +32,8 @@ There are other ways for a display to go quiet, and each has its own diagnosis:
     tmp/main --twin display --log  # two parts answer together; print every poll
 
 `--help` lists the rest. It exits with 0 for a healthy bicycle, 1 if it found anything, and 2 for a
-wrong command line. `--rounds` goes up to 200,000, with or without `--quick`. That's a million polls,
-which take about 4 seconds and 90 MB, since each poll's result is kept to be cited.
+wrong command line. `--rounds` goes up to 200,000, with or without `--quick`. That's a million
+polls, which take about 4 seconds and 90 MB, since each poll's result is kept to be cited.
 
 ## Finding where a wire fault lies
 
