@@ -60,10 +60,6 @@ for you, a part at a time, until a run has only good echoes or polls just the ba
 The findings of all the runs follow. Each run is judged by itself, so the clean one can blame a
 part. A search makes up to three times as many polls as one run.
 
-Rarely, a faulty part and its twin spoil an echo on a sound wire, which is likelier in a long run.
-That's reported as a short that comes and goes, and the place that's named for it can't be trusted.
-NOTES.md has an example, and the limits of what the echo can find.
-
 ## Stopping once a fault is certain
 
 With `--quick`, a run stops after the first round, from the third on, after which its polls give a
@@ -87,12 +83,35 @@ all its rounds in the usual time, and the exit code is the same as without `--qu
 
 ## When a report can mislead you
 
-- In a run of few rounds, a flaky part can pass for a cut, if it happens to miss every poll, or for
-  a sound part, if it happens to answer them all. A twin, which is a second part with the same
-  address, can pass for wrong bits. Test again with more `--rounds` before you replace anything.
+Too few polls can give the wrong picture. Before you replace anything, test again with more
+`--rounds` and without `--quick`.
+
+- A flaky part can pass for a cut if it happens to miss every poll, or for a sound part if it
+  happens to answer them all. A twin can pass for wrong bits.
+- A quick run that stops for one fault may miss a second, rarer one, or have it only as SUSPECTED.
+- A quick run that goes on after its final watch can have other luck than the full run. So
+  `--quick --chafe ground --dead battery --unplug motor --seed 17` has the chafe only as SUSPECTED,
+  though it's a FAULT without `--quick`.
+
+More rounds don't help with these:
+
 - A dead part passes if its twin answers, since the tester takes any reply from the right address.
+- A part's rate is judged by averages, so one that only just drifts out of the tolerance can pass.
+  `--drift motor=-11` is called healthy, though its last bits are at about 17,800 bit/s.
+- Rarely, a faulty part and its twin together sound like a request to a third part, whose answer
+  then spoils an echo. That's reported as a short that comes and goes, and `--locate` names a
+  stretch of a sound cable. It's likelier in a long run, as in
+  `--twin battery --garble battery --rounds 1000 --seed 143`, or if the part is very slow.
 - In a very long run, a chafe can also be SUSPECTED of slow edges. Mend the chafe first, and then
   test again.
+
+The echo would also miss two kinds of wire fault that no option plants. A reply that either of them
+spoiled would be put down to the part.
+
+- A short that comes less often than every 50 ms could miss every echo, and `--locate` could place
+  it too far along the cable. The simulated chafe touches at least every 30 ms.
+- A wire passes even if its falls lag by several microseconds, or its rises vary by that much. Falls
+  that lag by 4 us get a twin reported at every address.
 
 ## The bus
 
@@ -132,7 +151,7 @@ what's really wrong with the bicycle is only tested.
 Here a reply is one that has the polled part's address and begins within 1.2 ms. A clean wire
 carries nothing else. It falls at once, and rises in the time that the echo measured, which is at
 most 10 us. Each edge may be 0.25 us early or late. A good echo doesn't prove that a wire is that
-clean (see NOTES.md).
+clean.
 
 On any wire, the steps that decode each edge and judge the reply never crash or allocate memory.
 They need a clock that reads from 0 to 146 years, which is checked as the tester runs.
@@ -201,8 +220,8 @@ These cover the runs that finish, and not one that runs out of memory or loses i
   when it's unplugged or beyond a cut, and that each run of a search is what `--unplug` gives.
 - That on a sound wire, a longer run takes back none of a quick run's FAULTs. Dead, flaky, garbling
   and twinned parts are tried, with and without a cut.
-- That `--quick` leaves the exit code as it is, and the parts their clocks and luck. NOTES.md has
-  the exception for luck, which is a run that goes on after its long probe.
+- That `--quick` leaves the exit code as it is, and the parts their clocks and luck. The exception
+  for luck is a run that goes on after its long probe.
 - The report's words: headlines, advice, the summary with its "stopped after", the LOCATED
   paragraph, each poll's line, and the list of poll numbers with its "...". For generated faults,
   tests read the report back and check it against `--log`.
