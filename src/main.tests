@@ -5,7 +5,42 @@ import ./bike/node { DriftPercent, RatePercent }
 import ./parts { Part }
 import ./reader
 
-fn with_tool(scene: fn()) { scenarios.run(main, autostart: false, scene) }
+fn result_of(arguments: Str) -> CommandResult {
+  var ended: CommandResult? = none
+  scenarios.run(main, autostart: false, () => { ended = run_command(arguments) })
+  ended else panic("the scene has run")
+}
+
+// `expected` is all that's printed, but for the last newline.
+fn expect_report(arguments: Str, expected: Str, exit_code: Int) {
+  expect result_of(arguments) == CommandResult { exit_code, stdout: "{expected}\n" }
+}
+
+fn expect_refusal(arguments: Str, message: Str) {
+  stderr = "bikebus: {message} (see --help)\n"
+  expect result_of(arguments) == CommandResult { exit_code: 2, stderr }
+}
+
+// `expected` has the line that opens each of the report's paragraphs, after the summary.
+fn expect_headlines(arguments: Str, expected: Str, exit_code: Int) {
+  ended = result_of(arguments)
+  paragraphs = ended.stdout.split_text("\n\n").list()
+  expect paragraphs[1..].map(paragraph => paragraph.cut('\n').0).join("\n") == expected
+  expect ended.exit_code == exit_code
+}
+
+// What a command with --log prints, once its report and exit code are checked against that log.
+fn checked_output(arguments: Str) -> Text {
+  ended = result_of(arguments)
+  reader.expect_report_fits_log(ended.stdout, ended.exit_code)
+  ended.stdout
+}
+
+// The lines of the log, without their numbers.
+fn logged_polls(output: Str) -> List<Text> {
+  lines = output.cut_text("\n\n").0.lines()
+  lines.map(line => "{line[line.find_or_end(' ')..].trim()}")
+}
 
 test "the log gives each kind of bad reply its evidence" with scenarios {
   faults = "--drift battery=-20 --rate motor=+20 --twin pedals --dead display --garble light"
@@ -16,9 +51,7 @@ test "the log gives each kind of bad reply its evidence" with scenarios {
     #4   display  echo good, rise 2.0 us | NO REPLY
     #5   light    echo good, rise 2.0 us | GARBLED, bad checksum or framing
     """
-  with_tool(() => {
-    expect run_command("--log --rounds 1 {faults}").stdout.starts_with(log)
-  })
+  expect result_of("--log --rounds 1 {faults}").stdout.starts_with(log)
 }
 
 test "the log gives each kind of bad echo its evidence" with scenarios {
@@ -30,7 +63,7 @@ test "the log gives each kind of bad echo its evidence" with scenarios {
     ("--chafe ground --seed 300", "echo ERRATIC, 16 edges sent, 3 heard, 1 stray or missed"),
     ("--chafe ground --seed 300", "echo ERRATIC, low at rest, 18 edges sent, 17 heard"),
   )
-  with_tool(() => { expect run_command("--log {fault}").stdout.contains(words) })
+  expect result_of("--log {fault}").stdout.contains(words)
 }
 
 test "a wrong command line is refused" with scenarios {
@@ -54,38 +87,32 @@ test "a wrong command line is refused" with scenarios {
     ("--rise 1001@motor", "--rise: must be from 1 to 1000"),
     ("--rounds 3@motor", "--rounds has to be an integer"),
   )
-  refusal = CommandResult { exit_code: 2, stderr: "bikebus: {message} (see --help)\n" }
-  with_tool(() => { expect run_command(arguments) == refusal })
+  expect_refusal(arguments, message)
 }
 
 test "an unknown place is refused" with scenarios {
   (option, value) = each(("--short", "ground"), ("--chafe", "supply"), ("--rise", "40"))
   place = each("bell", "", "motor@light")
   message = "{option}: the place has to be one of battery, motor, pedals, display, light"
-  refusal = CommandResult { exit_code: 2, stderr: "bikebus: {message} (see --help)\n" }
-  with_tool(() => { expect run_command("{option} {value}@{place}") == refusal })
+  expect_refusal("{option} {value}@{place}", message)
 }
 
 test "a wire fault acts alike on any stretch, unless it's beyond a cut" with scenarios {
   fault = each("--short ground", "--short=supply", "--chafe ground", "--rise 40", "--rise=7")
   (stretch, is_felt) = each(("battery", true), ("pedals", true), ("display", false))
-  with_tool(() => {
-    expect run_command("--log {fault}@{stretch}") == run_command("--log {fault}")
-    expect run_command("--log --cut pedals {fault}@{stretch}")
-      == run_command("--log --cut pedals {if is_felt { fault } else { "" }}")
-  })
+  expect result_of("--log {fault}@{stretch}") == result_of("--log {fault}")
+  expect result_of("--log --cut pedals {fault}@{stretch}")
+    == result_of("--log --cut pedals {if is_felt { fault } else { "" }}")
 }
 
 test "the last use of an option gives both its value and its place" with scenarios {
-  with_tool(() => {
-    expect run_command("--cut motor --rise 20@light --rise 40")
-      == run_command("--cut motor --rise 40")
-    expect run_command("--cut motor --rise 40 --rise 20@light") == run_command("--cut motor")
-    expect run_command("--cut motor --cut light") == run_command("--cut light")
-  })
+  expect result_of("--cut motor --rise 20@light --rise 40") == result_of("--cut motor --rise 40")
+  expect result_of("--cut motor --rise 40 --rise 20@light") == result_of("--cut motor")
+  expect result_of("--cut motor --cut light") == result_of("--cut light")
 }
 
 test "the report on a dead display" with scenarios {
+  arguments = "--dead display"
   expected = """
     wire     40 of 40 echoes good
     battery  8 of 8 replies good, 19,447 to 20,206 bit/s
@@ -101,24 +128,12 @@ test "the report on a dead display" with scenarios {
         #9   display  echo good, rise 2.0 us | NO REPLY
         #14  display  echo good, rise 2.0 us | NO REPLY
     """
-  with_tool(() => {
-    expect run_command("--dead display") == CommandResult { exit_code: 1, stdout: "{expected}\n" }
-  })
-}
-
-// The line that opens each of a report's paragraphs, after the summary.
-fn headlines(output: Str) -> Text {
-  paragraphs = output.split_text("\n\n").list()
-  paragraphs[1..].map(paragraph => paragraph.cut('\n').0).join("\n")
+  expect_report(arguments, expected, exit_code: 1)
 }
 
 test "a bicycle within its limits is healthy" with scenarios {
   arguments = each("", "--rise 10", "--rate display=-6 --rate motor=+6")
-  with_tool(() => {
-    run = run_command(arguments)
-    expect run.exit_code == 0
-    expect headlines(run.stdout) == "HEALTHY: every echo and every reply was good."
-  })
+  expect_headlines(arguments, "HEALTHY: every echo and every reply was good.", exit_code: 0)
 }
 
 test "each fault is reported as what it is" with scenarios {
@@ -144,18 +159,12 @@ test "each fault is reported as what it is" with scenarios {
       "SUSPECTED: replies from the light keep time, but have wrong bits.",
     ),
   )
-  with_tool(() => {
-    run = run_command(arguments)
-    expect run.exit_code == 1
-    expect headlines(run.stdout) == expected
-  })
+  expect_headlines(arguments, expected, exit_code: 1)
 }
 
 test "nothing is to be replaced on a suspicion" with scenarios {
-  with_tool(() => {
-    output = run_command("--dead display --rounds 2").stdout
-    expect output.contains("Test again with more --rounds.") and not output.contains("replace")
-  })
+  output = result_of("--dead display --rounds 2").stdout
+  expect output.contains("Test again with more --rounds.") and not output.contains("replace")
 }
 
 type Micros = Int where 1 <= it <= 1000
@@ -195,10 +204,7 @@ test "whatever is wrong, the report and the exit code agree with the log" (
   var arguments = "--log --seed {seed} --rounds {rounds}"
   if cable_fault is some(fault) { arguments.add(" {cable_option(fault)}") }
   for (part, fault) in node_faults { arguments.add(" {node_option(part, fault)}") }
-  with_tool(() => {
-    run = run_command(arguments)
-    reader.expect_report_fits_log(run.stdout, run.exit_code)
-  })
+  _ = checked_output(arguments)
 }
 
 test "a report with many findings has them all" with scenarios {
@@ -206,18 +212,12 @@ test "a report with many findings has them all" with scenarios {
   others = "--flaky battery --twin pedals --dead display --garble light"
   cable = each("", "--chafe ground", "--chafe supply --rise 12")
   arguments = "--log --rounds {each(1, 2, 3, 20)} {clocks} {others} {cable}"
-  with_tool(() => {
-    run = run_command(arguments)
-    reader.expect_report_fits_log(run.stdout, run.exit_code)
-  })
+  _ = checked_output(arguments)
 }
 
 test "a rise that a short nudged past the limit is cited for the short" with scenarios {
-  with_tool(() => {
-    run = run_command("--log --chafe ground --rise 10 --seed 714")
-    expect run.stdout.contains("echo SLOW") and not run.stdout.contains("rises too slowly")
-    reader.expect_report_fits_log(run.stdout, run.exit_code)
-  })
+  output = checked_output("--log --chafe ground --rise 10 --seed 714")
+  expect output.contains("echo SLOW") and not output.contains("rises too slowly")
 }
 
 test "faults that are unplugged leave the rest healthy" with scenarios {
@@ -232,9 +232,7 @@ test "faults that are unplugged leave the rest healthy" with scenarios {
 
     HEALTHY as far as the pedals: every echo and every reply was good.
     """
-  with_tool(() => {
-    expect run_command(arguments) == CommandResult { exit_code: 0, stdout: "{expected}\n" }
-  })
+  expect_report(arguments, expected, exit_code: 0)
 }
 
 test "the last part on the cable is the last that's plugged in" with scenarios {
@@ -254,9 +252,7 @@ test "the last part on the cable is the last that's plugged in" with scenarios {
         #2   battery  echo good, rise 2.0 us | NO REPLY
         #3   battery  echo good, rise 2.0 us | NO REPLY
     """
-  with_tool(() => {
-    expect run_command(arguments) == CommandResult { exit_code: 1, stdout: "{expected}\n" }
-  })
+  expect_report(arguments, expected, exit_code: 1)
 }
 
 test "a short is located, and the log's numbers carry on from run to run" with scenarios {
@@ -296,9 +292,7 @@ test "a short is located, and the log's numbers carry on from run to run" with s
         #2   motor    echo STUCK LOW, 20 edges sent, 0 heard | NO REPLY
         #3   pedals   echo STUCK LOW, 18 edges sent, 0 heard | NO REPLY
     """
-  with_tool(() => {
-    expect run_command(arguments) == CommandResult { exit_code: 1, stdout: "{expected}\n" }
-  })
+  expect_report(arguments, expected, exit_code: 1)
 }
 
 test "a fault that no unplugging clears is next to the tester" with scenarios {
@@ -326,9 +320,7 @@ test "a fault that no unplugging clears is next to the tester" with scenarios {
         #2   motor    echo STUCK LOW, 20 edges sent, 0 heard | NO REPLY
         #3   pedals   echo STUCK LOW, 18 edges sent, 0 heard | NO REPLY
     """
-  with_tool(() => {
-    expect run_command(arguments) == CommandResult { exit_code: 1, stdout: "{expected}\n" }
-  })
+  expect_report(arguments, expected, exit_code: 1)
 }
 
 test "a search keeps to --unplug, and reports no cut" with scenarios {
@@ -369,9 +361,7 @@ test "a search keeps to --unplug, and reports no cut" with scenarios {
         #60  motor    echo good, rise 2.0 us | NO REPLY
         #62  motor    echo good, rise 2.0 us | NO REPLY
     """
-  with_tool(() => {
-    expect run_command(arguments) == CommandResult { exit_code: 1, stdout: "{expected}\n" }
-  })
+  expect_report(arguments, expected, exit_code: 1)
 }
 
 test "of two wire faults, the nearer is located and both are reported" with scenarios {
@@ -406,9 +396,7 @@ test "of two wire faults, the nearer is located and both are reported" with scen
         #7   motor    echo SLOW, rise 40.0 us, 20 edges sent, 20 heard | NO REPLY
         #8   pedals   echo SLOW, rise 40.0 us, 18 edges sent, 18 heard | NO REPLY
     """
-  with_tool(() => {
-    expect run_command(arguments) == CommandResult { exit_code: 1, stdout: "{expected}\n" }
-  })
+  expect_report(arguments, expected, exit_code: 1)
 }
 
 test "only the clean run's polls count against a part" with scenarios {
@@ -444,9 +432,7 @@ test "only the clean run's polls count against a part" with scenarios {
       Evidence, from 1 poll: #2
         #2   motor    echo good, rise 2.0 us | GARBLED, bad checksum or framing
     """
-  with_tool(() => {
-    expect run_command(arguments) == CommandResult { exit_code: 1, stdout: "{expected}\n" }
-  })
+  expect_report(arguments, expected, exit_code: 1)
 }
 
 test "--locate changes nothing if every echo is good" with scenarios {
@@ -466,9 +452,7 @@ test "--locate changes nothing if every echo is good" with scenarios {
         #4   display  echo good, rise 2.0 us | NO REPLY
         #5   light    echo good, rise 2.0 us | NO REPLY
     """
-  with_tool(() => {
-    expect run_command(arguments) == CommandResult { exit_code: 1, stdout: "{expected}\n" }
-  })
+  expect_report(arguments, expected, exit_code: 1)
 }
 
 test "whatever is wrong and wherever, the report of --locate agrees with its log" (
@@ -482,54 +466,38 @@ test "whatever is wrong and wherever, the report of --locate agrees with its log
   if cable_fault.0 is not :cut(_) { arguments.add("@{cable_fault.1.name}") }
   if unplugged is not :battery { arguments.add(" --unplug {unplugged.name}") }
   for (part, fault) in node_faults { arguments.add(" {node_option(part, fault)}") }
-  with_tool(() => {
-    run = run_command(arguments)
-    reader.expect_report_fits_log(run.stdout, run.exit_code)
-    expect run.stdout.contains("LOCATED")
-      == logged_polls(run.stdout).any(line => not line.contains("echo good"))
-  })
-}
-
-// The lines of the log, without their numbers.
-fn logged_polls(output: Str) -> List<Text> {
-  lines = output.cut_text("\n\n").0.lines()
-  lines.map(line => "{line[line.find_or_end(' ')..].trim()}")
+  output = checked_output(arguments)
+  expect output.contains("LOCATED")
+    == logged_polls(output).any(line => not line.contains("echo good"))
 }
 
 test "each run of a search is what --unplug gives by hand" (seed: u32, is_quick: Bool)
     with scenarios {
   var arguments = "--log --seed {seed} --chafe ground@display --flaky motor --twin light"
   if is_quick { arguments.add(" --quick") }
-  with_tool(() => {
-    by_hand = ["", "--unplug light", "--unplug display"].flat_map(
-      unplug => logged_polls(run_command("{arguments} {unplug}").stdout)
-    )
-    expect logged_polls(run_command("{arguments} --locate").stdout) == by_hand
-  })
+  by_hand = ["", "--unplug light", "--unplug display"].flat_map(
+    unplug => logged_polls(result_of("{arguments} {unplug}").stdout)
+  )
+  expect logged_polls(result_of("{arguments} --locate").stdout) == by_hand
 }
 
 test "runs with too few polls each add up to a fault, and one poll names a place" with scenarios {
   (unplugged, label) = each(("pedals", "FAULT"), ("motor", "SUSPECTED"))
+  arguments = "--short ground --locate --rounds 1 --unplug {unplugged}"
   expected = """
     LOCATED: the nearest wire fault is between the tester and the battery.
     {label}: the wire is shorted to ground.
     """
-  with_tool(() => {
-    run = run_command("--short ground --locate --rounds 1 --unplug {unplugged}")
-    expect run.exit_code == 1 and headlines(run.stdout) == expected
-  })
+  expect_headlines(arguments, expected, exit_code: 1)
 }
 
 // The collision sounds like a request to another part, which answers over the tester's probe.
 // NOTES.md has this as an accepted limit.
 test "if parts spoil an echo on a sound wire, the report still agrees with the log" with scenarios {
   faults = "--rate battery=-41 --drift battery=-20 --garble battery --twin battery"
-  with_tool(() => {
-    run = run_command("--locate --log --seed 1484 --rounds 24 {faults}")
-    expect run.stdout.contains("echo ERRATIC")
-    expect run.stdout.contains("FAULT: two parts answer together at the address of the battery.")
-    reader.expect_report_fits_log(run.stdout, run.exit_code)
-  })
+  output = checked_output("--locate --log --seed 1484 --rounds 24 {faults}")
+  expect output.contains("echo ERRATIC")
+  expect output.contains("FAULT: two parts answer together at the address of the battery.")
 }
 
 test "--quick stops for a dead display after three rounds" with scenarios {
@@ -549,9 +517,7 @@ test "--quick stops for a dead display after three rounds" with scenarios {
         #9   display  echo good, rise 2.0 us | NO REPLY
         #14  display  echo good, rise 2.0 us | NO REPLY
     """
-  with_tool(() => {
-    expect run_command(arguments) == CommandResult { exit_code: 1, stdout: "{expected}\n" }
-  })
+  expect_report(arguments, expected, exit_code: 1)
 }
 
 test "--quick gives a sound bicycle all its rounds" with scenarios {
@@ -566,9 +532,7 @@ test "--quick gives a sound bicycle all its rounds" with scenarios {
 
     HEALTHY: every echo and every reply was good.
     """
-  with_tool(() => {
-    expect run_command(arguments) == CommandResult { exit_code: 0, stdout: "{expected}\n" }
-  })
+  expect_report(arguments, expected, exit_code: 0)
 }
 
 test "--quick waits for a flaky part's third silence, however many rounds it may make"
@@ -589,9 +553,7 @@ test "--quick waits for a flaky part's third silence, however many rounds it may
         #12  motor    echo good, rise 2.0 us | NO REPLY
         #22  motor    echo good, rise 2.0 us | NO REPLY
     """
-  with_tool(() => {
-    expect run_command(arguments) == CommandResult { exit_code: 1, stdout: "{expected}\n" }
-  })
+  expect_report(arguments, expected, exit_code: 1)
 }
 
 test "--quick makes all of a few rounds for a cut, and keeps to --unplug" with scenarios {
@@ -611,9 +573,7 @@ test "--quick makes all of a few rounds for a cut, and keeps to --unplug" with s
         #3   pedals   echo good, rise 2.0 us | NO REPLY
         #4   display  echo good, rise 2.0 us | NO REPLY
     """
-  with_tool(() => {
-    expect run_command(arguments) == CommandResult { exit_code: 1, stdout: "{expected}\n" }
-  })
+  expect_report(arguments, expected, exit_code: 1)
 }
 
 test "a suspicion from a run that stopped early is to be tested without --quick" with scenarios {
@@ -639,9 +599,7 @@ test "a suspicion from a run that stopped early is to be tested without --quick"
         #9   display  echo good, rise 2.0 us | NO REPLY
         #14  display  echo good, rise 2.0 us | NO REPLY
     """
-  with_tool(() => {
-    expect run_command(arguments) == CommandResult { exit_code: 1, stdout: "{expected}\n" }
-  })
+  expect_report(arguments, expected, exit_code: 1)
 }
 
 test "a quick run that made all its rounds hasn't stopped early" with scenarios {
@@ -667,9 +625,7 @@ test "a quick run that made all its rounds hasn't stopped early" with scenarios 
         #9   display  echo good, rise 2.0 us | NO REPLY
         #14  display  echo good, rise 2.0 us | NO REPLY
     """
-  with_tool(() => {
-    expect run_command(arguments) == CommandResult { exit_code: 1, stdout: "{expected}\n" }
-  })
+  expect_report(arguments, expected, exit_code: 1)
 }
 
 test "each run of a quick search stops by its own polls" with scenarios {
@@ -696,9 +652,7 @@ test "each run of a quick search stops by its own polls" with scenarios {
         #2   motor    echo STUCK LOW, 20 edges sent, 0 heard | NO REPLY
         #3   pedals   echo STUCK LOW, 18 edges sent, 0 heard | NO REPLY
     """
-  with_tool(() => {
-    expect run_command(arguments) == CommandResult { exit_code: 1, stdout: "{expected}\n" }
-  })
+  expect_report(arguments, expected, exit_code: 1)
 }
 
 test "a quick search's clean run goes on for wrong bits, whatever else it has found"
@@ -739,9 +693,7 @@ test "a quick search's clean run goes on for wrong bits, whatever else it has fo
         #22  pedals   echo good, rise 2.0 us | GARBLED, bad checksum or framing
         #26  pedals   echo good, rise 2.0 us | GARBLED, bad checksum or framing
     """
-  with_tool(() => {
-    expect run_command(arguments) == CommandResult { exit_code: 1, stdout: "{expected}\n" }
-  })
+  expect_report(arguments, expected, exit_code: 1)
 }
 
 test "a quick search's clean run waits on what would be a cut by hand, and stops at 20"
@@ -790,9 +742,7 @@ test "a quick search's clean run waits on what would be a cut by hand, and stops
         #23  display  echo good, rise 2.0 us | NO REPLY
         #27  display  echo good, rise 2.0 us | NO REPLY
     """
-  with_tool(() => {
-    expect run_command(arguments) == CommandResult { exit_code: 1, stdout: "{expected}\n" }
-  })
+  expect_report(arguments, expected, exit_code: 1)
 }
 
 test "whatever is wrong, --quick keeps the exit code, and its report agrees with its log" (
@@ -812,30 +762,23 @@ test "whatever is wrong, --quick keeps the exit code, and its report agrees with
   if unplugged is not :battery { arguments.add(" --unplug {unplugged.name}") }
   if locates { arguments.add(" --locate") }
   for (part, fault) in node_faults { arguments.add(" {node_option(part, fault)}") }
-  with_tool(() => {
-    run = run_command("--quick {arguments}")
-    expect run.exit_code == run_command(arguments).exit_code
-    expect run.stdout.contains("FAULT") or not run.stdout.contains("stopped after")
-    reader.expect_report_fits_log(run.stdout, run.exit_code, rounds)
-  })
+  run = result_of("--quick {arguments}")
+  expect run.exit_code == result_of(arguments).exit_code
+  expect run.stdout.contains("FAULT") or not run.stdout.contains("stopped after")
+  reader.expect_report_fits_log(run.stdout, run.exit_code, rounds)
 }
 
 test "a dead part doesn't make a quick search miss a chafe" (seed: u32, rail: Rail) with scenarios {
-  with_tool(() => {
-    run = run_command("--quick --locate --seed {seed} --chafe {rail.name} --dead battery")
-    expect run.stdout.contains("between the tester and the battery")
-    expect not run.stdout.contains("no reply from the battery")
-  })
+  run = result_of("--quick --locate --seed {seed} --chafe {rail.name} --dead battery")
+  expect run.stdout.contains("between the tester and the battery")
+  expect not run.stdout.contains("no reply from the battery")
 }
 
 test "one run that stopped early changes the advice on every suspicion" with scenarios {
-  with_tool(() => {
-    output =
-      run_command("--quick --locate --rise 40@light --flaky motor --seed 2 --rounds 4").stdout
-    expect output.contains("as far as the light, stopped after 3 of 4 rounds\n")
-    expect output.contains("as far as the display\n")
-    expect output.contains("Test again without --quick.")
-  })
+  output = result_of("--quick --locate --rise 40@light --flaky motor --seed 2 --rounds 4").stdout
+  expect output.contains("as far as the light, stopped after 3 of 4 rounds\n")
+  expect output.contains("as far as the display\n")
+  expect output.contains("Test again without --quick.")
 }
 
 test "--quick doesn't take a flaky part and a dead one for a cut" with scenarios {
@@ -862,9 +805,7 @@ test "--quick doesn't take a flaky part and a dead one for a cut" with scenarios
         #10  light    echo good, rise 2.0 us | NO REPLY
         #15  light    echo good, rise 2.0 us | NO REPLY
     """
-  with_tool(() => {
-    expect run_command(arguments) == CommandResult { exit_code: 1, stdout: "{expected}\n" }
-  })
+  expect_report(arguments, expected, exit_code: 1)
 }
 
 test "--quick doesn't take a flaky part to lie beyond a cut" with scenarios {
@@ -891,9 +832,7 @@ test "--quick doesn't take a flaky part to lie beyond a cut" with scenarios {
         #8   pedals   echo good, rise 2.0 us | NO REPLY
         #13  pedals   echo good, rise 2.0 us | NO REPLY
     """
-  with_tool(() => {
-    expect run_command(arguments) == CommandResult { exit_code: 1, stdout: "{expected}\n" }
-  })
+  expect_report(arguments, expected, exit_code: 1)
 }
 
 test "--quick doesn't take a twin for wrong bits" with scenarios {
@@ -913,9 +852,7 @@ test "--quick doesn't take a twin for wrong bits" with scenarios {
         #6   battery  echo good, rise 2.0 us | GARBLED, bad checksum or framing
         #11  battery  echo good, rise 2.0 us | OUT OF STEP, a pulse of 0.07 bits at bit 1
     """
-  with_tool(() => {
-    expect run_command(arguments) == CommandResult { exit_code: 1, stdout: "{expected}\n" }
-  })
+  expect_report(arguments, expected, exit_code: 1)
 }
 
 test "a lone part's rare reply out of step isn't taken for a twin" with scenarios {
@@ -935,9 +872,7 @@ test "a lone part's rare reply out of step isn't taken for a twin" with scenario
         #7   motor    echo good, rise 2.0 us | GARBLED, bad checksum or framing
         #12  motor    echo good, rise 2.0 us | GARBLED, bad checksum or framing
     """
-  with_tool(() => {
-    expect run_command(arguments) == CommandResult { exit_code: 1, stdout: "{expected}\n" }
-  })
+  expect_report(arguments, expected, exit_code: 1)
 }
 
 test "five garbled replies take in one that's out of step" with scenarios {
@@ -957,9 +892,7 @@ test "five garbled replies take in one that's out of step" with scenarios {
         #7   motor    echo good, rise 2.0 us | GARBLED, bad checksum or framing
         #12  motor    echo good, rise 2.0 us | OUT OF STEP, a pulse of 3.29 bits at bit 61
     """
-  with_tool(() => {
-    expect run_command(arguments) == CommandResult { exit_code: 1, stdout: "{expected}\n" }
-  })
+  expect_report(arguments, expected, exit_code: 1)
 }
 
 test "four garbled replies don't take in one that's out of step" with scenarios {
@@ -984,19 +917,14 @@ test "four garbled replies don't take in one that's out of step" with scenarios 
       Evidence, from 1 poll: #12
         #12  motor    echo good, rise 2.0 us | OUT OF STEP, a pulse of 3.29 bits at bit 61
     """
-  with_tool(() => {
-    expect run_command(arguments) == CommandResult { exit_code: 1, stdout: "{expected}\n" }
-  })
+  expect_report(arguments, expected, exit_code: 1)
 }
 
 test "a search weighs a part's garbled replies in its clean run alone" with scenarios {
   faults = "--garble motor --drift motor=-20 --seed 670 --chafe ground@light"
   (rounds, has_twin) = each((5, true), (6, false))
-  with_tool(() => {
-    run = run_command("--locate --log --rounds {rounds} {faults}")
-    expect run.stdout.contains("OUT OF STEP") and run.stdout.contains("answer together") == has_twin
-    reader.expect_report_fits_log(run.stdout, run.exit_code)
-  })
+  output = checked_output("--locate --log --rounds {rounds} {faults}")
+  expect output.contains("OUT OF STEP") and output.contains("answer together") == has_twin
 }
 
 test "more than 200,000 rounds are refused" with scenarios {
@@ -1007,34 +935,27 @@ test "more than 200,000 rounds are refused" with scenarios {
     "--quick --dead display --rounds 99999999999999999999",
     "--quick --dead display --rounds=+99999999999999999999",
   )
-  message = "bikebus: --rounds: must be at most 200000 (see --help)\n"
-  with_tool(() => {
-    expect run_command(arguments) == CommandResult { exit_code: 2, stderr: message }
-  })
+  expect_refusal(arguments, "--rounds: must be at most 200000")
 }
 
 test "an option takes just the choices that --help and its refusal offer" with scenarios {
-  with_tool(() => {
-    lines = run_command("--help").stdout.lines().filter(line => line.contains("(one of "))
-    expect lines.size == 8
-    for line in lines {
-      option = line.trim().cut(' ').0
-      offered = line.cut_text("(one of ").1?.cut(')').0 else panic("{line} offers nothing")
-      expect run_command("{option} wheel").stderr
-        == "bikebus: {option} has to be one of {offered} (see --help)\n"
+  lines = result_of("--help").stdout.lines().filter(line => line.contains("(one of "))
+  expect lines.size == 8
+  for line in lines {
+    option = line.trim().cut(' ').0
+    offered = line.cut_text("(one of ").1?.cut(')').0 else panic("{line} offers nothing")
+    expect result_of("{option} wheel").stderr
+      == "bikebus: {option} has to be one of {offered} (see --help)\n"
 
-      for choice in Part.all.map(part => "{part.name}") + Rail.all.map(rail => "{rail.name}") {
-        is_taken = run_command("--rounds 1 {option} {choice}").exit_code != 2
-        expect (option, choice, is_taken) == (option, choice, offered.split_text(", ").has(choice))
-      }
+    for choice in Part.all.map(part => "{part.name}") + Rail.all.map(rail => "{rail.name}") {
+      is_taken = result_of("--rounds 1 {option} {choice}").exit_code != 2
+      expect (option, choice, is_taken) == (option, choice, offered.split_text(", ").has(choice))
     }
-  })
+  }
 }
 
 test "--unplug leaves just the parts before the one that it names" with scenarios {
   unplugged = each(Part.all[1..])
-  with_tool(() => {
-    summary = run_command("--rounds 1 --unplug {unplugged.name}").stdout.lines()[1..6]
-    for at, line in summary { expect line.ends_with("unplugged") == (at >= Int(unplugged)) }
-  })
+  summary = result_of("--rounds 1 --unplug {unplugged.name}").stdout.lines()[1..6]
+  for at, line in summary { expect line.ends_with("unplugged") == (at >= Int(unplugged)) }
 }
