@@ -168,18 +168,44 @@ test "nothing is to be replaced on a suspicion" with scenarios {
 }
 
 type Micros = Int where 1 <= it <= 1000
-type FewRounds = Int where 1 <= it <= 12
 type QuickRounds = Int where 1 <= it <= 24
 
-type CableFault = short(Rail) | chafe(Rail) | rise(Micros) | cut(Part)
+// A fault with no stretch is left to the default one.
+type CableFault =
+  | short(Rail, stretch: Part?)
+  | chafe(Rail, stretch: Part?)
+  | rise(Micros, stretch: Part?)
+  | cut(Part)
+
 type NodeFault = dead | flaky | garble | twin | rate(RatePercent) | drift(DriftPercent)
 type NodeFaults = List<(Part, NodeFault)> where it.size <= 6
+type Unpluggable = motor | pedals | display | light
+
+data CommandLine {
+  seed: u32,
+  rounds: QuickRounds,
+  cable_fault: CableFault?,
+  unplugged: Unpluggable?,
+  node_faults: NodeFaults,
+}
+
+fn CommandLine.arguments(self) -> Text {
+  var arguments = "--log --seed {@seed} --rounds {@rounds}"
+  if @cable_fault is some(fault) { arguments.add(" {cable_option(fault)}") }
+  if @unplugged is some(part) { arguments.add(" --unplug {part.name}") }
+  for (part, fault) in @node_faults { arguments.add(" {node_option(part, fault)}") }
+  arguments
+}
+
+fn place(stretch: Part?) -> Text {
+  if stretch is some(part) { "@{part.name}" } else { "" }
+}
 
 fn cable_option(fault: CableFault) -> Text {
   match fault {
-    :short(rail) => "--short {rail.name}"
-    :chafe(rail) => "--chafe {rail.name}"
-    :rise(micros) => "--rise {micros}"
+    :short(rail, stretch) => "--short {rail.name}{place(stretch)}"
+    :chafe(rail, stretch) => "--chafe {rail.name}{place(stretch)}"
+    :rise(micros, stretch) => "--rise {micros}{place(stretch)}"
     :cut(part) => "--cut {part.name}"
   }
 }
@@ -195,16 +221,9 @@ fn node_option(part: Part, fault: NodeFault) -> Text {
   }
 }
 
-test "whatever is wrong, the report and the exit code agree with the log" (
-  seed: u32,
-  rounds: FewRounds,
-  cable_fault: CableFault?,
-  node_faults: NodeFaults,
-) with scenarios {
-  var arguments = "--log --seed {seed} --rounds {rounds}"
-  if cable_fault is some(fault) { arguments.add(" {cable_option(fault)}") }
-  for (part, fault) in node_faults { arguments.add(" {node_option(part, fault)}") }
-  _ = checked_output(arguments)
+test "whatever is wrong, the report and the exit code agree with the log" (command: CommandLine)
+    with scenarios {
+  _ = checked_output(command.arguments())
 }
 
 test "a report with many findings has them all" with scenarios {
@@ -456,17 +475,11 @@ test "--locate changes nothing if every echo is good" with scenarios {
 }
 
 test "whatever is wrong and wherever, the report of --locate agrees with its log" (
-  seed: u32,
-  rounds: FewRounds,
-  cable_fault: (CableFault, Part),
-  unplugged: Part,
-  node_faults: NodeFaults,
+  command: CommandLine,
+  cable_fault: CableFault,
 ) with scenarios {
-  var arguments = "--locate --log --seed {seed} --rounds {rounds} {cable_option(cable_fault.0)}"
-  if cable_fault.0 is not :cut(_) { arguments.add("@{cable_fault.1.name}") }
-  if unplugged is not :battery { arguments.add(" --unplug {unplugged.name}") }
-  for (part, fault) in node_faults { arguments.add(" {node_option(part, fault)}") }
-  output = checked_output(arguments)
+  faulty = CommandLine { ..command, cable_fault }
+  output = checked_output("--locate {faulty.arguments()}")
   expect output.contains("LOCATED")
     == logged_polls(output).any(line => not line.contains("echo good"))
 }
@@ -746,32 +759,21 @@ test "a quick search's clean run waits on what would be a cut by hand, and stops
 }
 
 test "whatever is wrong, --quick keeps the exit code, and its report agrees with its log" (
-  seed: u32,
-  rounds: QuickRounds,
-  cable_fault: (CableFault, Part)?,
-  unplugged: Part,
+  command: CommandLine,
   locates: Bool,
-  node_faults: NodeFaults,
 ) with scenarios {
-  var arguments = "--log --seed {seed} --rounds {rounds}"
-  if cable_fault is some((fault, stretch)) {
-    arguments.add(" {cable_option(fault)}")
-    if fault is not :cut(_) { arguments.add("@{stretch.name}") }
-  }
-
-  if unplugged is not :battery { arguments.add(" --unplug {unplugged.name}") }
+  var arguments = command.arguments()
   if locates { arguments.add(" --locate") }
-  for (part, fault) in node_faults { arguments.add(" {node_option(part, fault)}") }
-  run = result_of("--quick {arguments}")
-  expect run.exit_code == result_of(arguments).exit_code
-  expect run.stdout.contains("FAULT") or not run.stdout.contains("stopped after")
-  reader.expect_report_fits_log(run.stdout, run.exit_code, rounds)
+  quick = result_of("--quick {arguments}")
+  expect quick.exit_code == result_of(arguments).exit_code
+  expect quick.stdout.contains("FAULT") or not quick.stdout.contains("stopped after")
+  reader.expect_report_fits_log(quick.stdout, quick.exit_code, command.rounds)
 }
 
 test "a dead part doesn't make a quick search miss a chafe" (seed: u32, rail: Rail) with scenarios {
-  run = result_of("--quick --locate --seed {seed} --chafe {rail.name} --dead battery")
-  expect run.stdout.contains("between the tester and the battery")
-  expect not run.stdout.contains("no reply from the battery")
+  quick = result_of("--quick --locate --seed {seed} --chafe {rail.name} --dead battery")
+  expect quick.stdout.contains("between the tester and the battery")
+  expect not quick.stdout.contains("no reply from the battery")
 }
 
 test "one run that stopped early changes the advice on every suspicion" with scenarios {
