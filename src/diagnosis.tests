@@ -3,22 +3,18 @@ import ./bike/cable { Rail, Short }
 import ./bike/node { Defect }
 import ./decoder { Misfit }
 import ./echo { Echo }
-import ./stand { Stand }
+import ./fixtures { FewRounds, SoundRise, run_of, search_of, sound_echo }
 import ./tester { Answer, Reply }
 import ./wire { Wire }
 
-fn findings_of(setup: Setup, rounds: Int = 8, last_part: Part = :light) -> List<Finding> {
-  with Wire = Bike(setup, last_part) { diagnose(tester.survey(rounds, last_part), last_part) }
-}
-
 fn causes_of(setup: Setup, rounds: Int = 8, last_part: Part = :light) -> List<Cause> {
-  findings_of(setup, rounds, last_part).map(finding => finding.cause)
+  diagnose(run_of(setup, rounds, last_part), last_part).map(finding => finding.cause)
 }
 
 test "a sound bicycle has no findings" (seed: Int) { expect causes_of(Setup { seed }) == [] }
 
 test "a dead display is blamed, by its own polls" {
-  expect findings_of(Setup { defects: [(:display, :dead)] }, 3)
+  expect diagnose(run_of(Setup { defects: [(:display, :dead)] }, 3))
     == [Finding { cause: :part(:display, :silent), cited: [3, 8, 13] }]
 }
 
@@ -54,8 +50,6 @@ test "whatever else is wrong, no part is blamed on a shorted wire" (
   expect causes_of(Setup { seed, short, twins, defects })
     .all(cause => cause is :wire(_) | :withheld)
 }
-
-type FewRounds = Int where 1 <= it <= 4
 
 test "however short the run, a chafed wire is found and nothing else is blamed" (
   seed: Int,
@@ -112,8 +106,6 @@ table Trouble   | defect: Defect? | fault: PartFault? {
   speeding      | :drift(20)      | :wrong_rate
 }
 
-type SoundRise = Int where 1_000 <= it <= 10_000
-
 test "on a sound wire, the findings are just the faults that were planted" (
   seed: Int,
   rise: SoundRise,
@@ -153,8 +145,8 @@ test "on a sound wire, a long run takes back none of a quick run's faults" (
     }
   }
 
-  quick = Stand(setup, 40, is_quick: true).run(:light)
-  expect faults_in(Stand(setup, 40).run(:light)).has_all(faults_in(quick))
+  quick = run_of(setup, 40, is_quick: true)
+  expect faults_in(run_of(setup, 40)).has_all(faults_in(quick))
 }
 
 test "a slow, garbled reply isn't interrupted and then taken for a short" {
@@ -173,7 +165,7 @@ test "a short that nudges one rise past the limit isn't taken for slow edges" {
 }
 
 test "with no short, a wire that's barely past the limit is slow" {
-  polls = with Wire = Bike(Setup { rise: 10_100 }) { tester.survey(8) }
+  polls = run_of(Setup { rise: 10_100 }, 8)
   expect polls.any(poll => poll.echo.has_prompt_rise())
   expect diagnose(polls).map(finding => finding.cause) == [:wire(:slow_edges)]
 }
@@ -194,15 +186,10 @@ test "garbled replies count toward a collision only if more replies were out of 
   ]
 }
 
-// The findings of a search with one round in each run.
-fn search_findings(setup: Setup) -> List<Finding> {
-  bicycle = Stand(setup, 1)
-  diagnose_search(locate.search(bicycle, :light, bicycle.run(:light)))
-}
-
 test "a search judges each run by itself, and joins what they have in common" {
   slow = Setup { rise: 40_000, rise_stretch: :pedals }
-  expect search_findings(Setup { ..slow, short: :solid(:ground), short_stretch: :light }) == [
+  search = search_of(Setup { ..slow, short: :solid(:ground), short_stretch: :light })
+  expect diagnose_search(search) == [
     Finding { cause: :wire(:short_to_ground), cited: [0, 1, 2, 3, 4] },
     Finding { cause: :wire(:slow_edges), cited: [5, 6, 7, 8, 9, 10, 11] },
   ]
@@ -210,14 +197,13 @@ test "a search judges each run by itself, and joins what they have in common" {
 
 test "a search's clean run blames its silent parts, and not a cut" {
   dead = Setup { defects: [(:pedals, :dead), (:display, :dead)] }
-  expect search_findings(Setup { ..dead, short: :solid(:supply), short_stretch: :light }) == [
+  search = search_of(Setup { ..dead, short: :solid(:supply), short_stretch: :light })
+  expect diagnose_search(search) == [
     Finding { cause: :wire(:short_to_supply), cited: [0, 1, 2, 3, 4] },
     Finding { cause: :part(:pedals, :silent), cited: [7] },
     Finding { cause: :part(:display, :silent), cited: [8] },
   ]
 }
-
-const sound_echo = Echo { began_high: true, edges_sent: 18, edges_heard: 18 }
 
 table EchoKind | echo: Echo {
   stuck_low    | Echo { began_high: false, edges_sent: 18 }
@@ -269,7 +255,7 @@ test "a tally shows a fault just when the diagnosis has one" (
 }
 
 test "a tally agrees about a cut by the third round" (cut_before: Part, last_part: Part) {
-  expect_tally_agrees(Stand(Setup { cut_before }, 3).run(last_part), last_part)
+  expect_tally_agrees(run_of(Setup { cut_before }, 3, last_part), last_part)
 }
 
 type Count = Int where 0 <= it <= 40

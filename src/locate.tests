@@ -1,11 +1,7 @@
 import ./bike/bike { Setup }
 import ./bike/cable { Short }
 import ./bike/node { Defect }
-
-fn search_of(setup: Setup) -> Search {
-  bicycle = Stand(setup, 1)
-  search(bicycle, :light, bicycle.run(:light))
-}
+import ./fixtures { FewRounds, Micros, run_of, search_of }
 
 test "a search stops at the first clean run" {
   found = search_of(Setup { short: :solid(:ground), short_stretch: :display })
@@ -28,9 +24,6 @@ test "only the echoes that failed are cited against a stretch" {
   expect search_of(Setup { ..chafed, defects: [(:motor, :garbled)] }).place()
     == Place { stretch: :light, failed_with: [2, 3, 4], good_without: [5, 6, 7, 8] }
 }
-
-type Micros = Int where 1 <= it <= 1000
-type FewRounds = Int where 1 <= it <= 3
 
 test "the place is that of the nearest fault that was planted to spoil the echo" (
   seed: Int,
@@ -66,6 +59,6 @@ test "the place is that of the nearest fault that was planted to spoil the echo"
   found = search(bicycle, last_part, polls)
   expect found.place().stretch == nearest
   for run in found.runs {
-    expect found.polls_of(run) == Stand(setup, rounds).run(run.last_part)
+    expect found.polls_of(run) == run_of(setup, rounds, run.last_part)
   }
 }

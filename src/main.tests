@@ -2,6 +2,7 @@
 import server/scenarios { CommandResult, run_command }
 import ./bike/cable { Rail }
 import ./bike/node { DriftPercent, RatePercent }
+import ./fixtures { Micros, QuickRounds }
 import ./parts { Part }
 import ./reader
 
@@ -166,9 +167,6 @@ test "nothing is to be replaced on a suspicion" with scenarios {
   output = result_of("--dead display --rounds 2").stdout
   expect output.contains("Test again with more --rounds.") and not output.contains("replace")
 }
-
-type Micros = Int where 1 <= it <= 1000
-type QuickRounds = Int where 1 <= it <= 24
 
 // A fault with no stretch is left to the default one.
 type CableFault =

@@ -1,4 +1,4 @@
-import ./echo { Echo }
+import ./fixtures { sound_echo }
 import ./frame { Message }
 import ./reader { indexes_in }
 import ./tester { Answer, Reply }
@@ -18,9 +18,7 @@ test "a citation names exactly the cited polls" (stretches: List<(Small, Small)>
   expect indexes_in(citation(cited)) == cited
 }
 
-fn poll_of(part: Part, reply: Reply) -> Poll {
-  Poll { part, echo: Echo { began_high: true, edges_sent: 18, edges_heard: 18 }, reply }
-}
+fn poll_of(part: Part, reply: Reply) -> Poll { Poll { part, echo: sound_echo, reply } }
 
 // The report on findings that each cite the same three polls.
 fn report_of(causes: [Cause]) -> Text {

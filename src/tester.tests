@@ -3,13 +3,10 @@ import ./bench { Bench, Script }
 import ./bike/bike { Bike, Setup }
 import ./bike/cable { Rail, Short }
 import ./bike/node { Defect }
-
-fn polls_of(setup: Setup, rounds: Int) -> List<Poll> {
-  with Wire = Bike(setup) { survey(rounds) }
-}
+import ./fixtures { QuickRounds, SoundRise, run_of }
 
 fn display_replies(setup: Setup, rounds: Int = 20) -> List<Reply> {
-  polls = polls_of(setup, rounds)
+  polls = run_of(setup, rounds)
   expect polls.all(each => each.echo.verdict() is :good)
   expect polls.all(each => each.part is :display or each.reply is :good(_))
   polls.filter(each => each.part is :display).map(each => each.reply)
@@ -17,10 +14,8 @@ fn display_replies(setup: Setup, rounds: Int = 20) -> List<Reply> {
 
 fn with_defect(defect: Defect) -> Setup { Setup { defects: [(:display, defect)] } }
 
-type SoundRise = Int where 1_000 <= it <= 10_000
-
 test "every sound part's message arrives exactly" (seed: Int, rise: SoundRise) {
-  for each in polls_of(Setup { seed, rise }, 4) {
+  for each in run_of(Setup { seed, rise }, 4) {
     expect each.echo.verdict() == :good
     expect each.reply is :good(answer) and answer.message == bike.message_of(each.part)
   }
@@ -180,7 +175,7 @@ test "a rate that starts right and drifts out is wrong" {
 
 test "wrong bits that keep time aren't taken for a second sender" {
   setup = Setup { defects: Part.all.map(part => (part, Defect.garbled)) }
-  for each in polls_of(setup, 300) { expect each.reply == :garbled }
+  for each in run_of(setup, 300) { expect each.reply == :garbled }
 }
 
 test "two senders never pass for one, and their edges nearly always show it" {
@@ -193,7 +188,7 @@ test "a passing short can't silence a part without spoiling that poll's echo" (
   seed: Int,
   rail: Rail,
 ) {
-  for each in polls_of(Setup { seed, short: :chafed(rail) }, 20) {
+  for each in run_of(Setup { seed, short: :chafed(rail) }, 20) {
     expect each.reply is not :silence or each.echo.verdict() is not :good
     if each.reply is :good(answer) { expect answer.message == bike.message_of(each.part) }
   }
@@ -229,13 +224,7 @@ test "a poll ends, with a failed echo, on a wire that's only noise" (gaps: Gaps)
 test "unplugging a part leaves the clocks and luck that a cut before it does" (seed: Int) {
   (last_part, next): (Part, Part) = each((:battery, :motor), (:display, :light))
   setup = Setup { seed, short: :chafed(:ground), twins: [:motor, :light] }
-  unplugged = with Wire = Bike(setup, last_part) { survey(3, last_part) }
-  cut = with Wire = Bike(Setup { ..setup, cut_before: next }) { survey(3, last_part) }
-  expect unplugged == cut
-}
-
-fn run_of(setup: Setup, rounds: Int, last_part: Part, is_quick: Bool = false) -> List<Poll> {
-  with Wire = Bike(setup, last_part) { survey(rounds, last_part, is_quick) }
+  expect run_of(setup, 3, last_part) == run_of(Setup { ..setup, cut_before: next }, 3, last_part)
 }
 
 fn has_fault(polls: [Poll], last_part: Part) -> Bool {
@@ -247,13 +236,12 @@ fn has_cut_or_wrong_bits(polls: [Poll], last_part: Part) -> Bool {
     .any(finding => finding.is_fault() and finding.cause is :cut_before(_) | :part(_, :garbled))
 }
 
-type FewRounds = Int where 1 <= it <= 24
 type Rise = Int where 1_000 <= it <= 1_000_000
 type FewDefects = List<(Part, Defect)> where it.size <= 4
 
 test "a quick run stops at the first round, from the third on, that settles a fault" (
   seed: Int,
-  rounds: FewRounds,
+  rounds: QuickRounds,
   last_part: Part,
   cable_fault: (Short?, Rise?, Part?),
   twin: Part?,
