@@ -1,29 +1,26 @@
 // These tests run the real main on a simulated machine.
 import server/scenarios { CommandResult, run_command }
-import ./bike/cable { Rail }
-import ./bike/node { DriftPercent, RatePercent }
-import ./fixtures { Micros, QuickRounds }
-import ./parts { Part }
 import ./reader
+import ./bike/cable { Rail }
 
-fn result_of(arguments: Str) -> CommandResult {
+pub fn result_of(arguments: Str) -> CommandResult {
   var ended: CommandResult? = none
   scenarios.run(main, autostart: false, () => { ended = run_command(arguments) })
   ended else panic("the scene has run")
 }
 
 // `expected` is all that's printed, but for the last newline.
-fn expect_report(arguments: Str, expected: Str, exit_code: Int) {
+pub fn expect_report(arguments: Str, expected: Str, exit_code: Int) {
   expect result_of(arguments) == CommandResult { exit_code, stdout: "{expected}\n" }
 }
 
-fn expect_refusal(arguments: Str, message: Str) {
+pub fn expect_refusal(arguments: Str, message: Str) {
   stderr = "bikebus: {message} (see --help)\n"
   expect result_of(arguments) == CommandResult { exit_code: 2, stderr }
 }
 
 // `expected` has the line that opens each of the report's paragraphs, after the summary.
-fn expect_headlines(arguments: Str, expected: Str, exit_code: Int) {
+pub fn expect_headlines(arguments: Str, expected: Str, exit_code: Int) {
   ended = result_of(arguments)
   paragraphs = ended.stdout.split_text("\n\n").list()
   expect paragraphs[1..].map(paragraph => paragraph.cut('\n').0).join("\n") == expected
@@ -31,14 +28,14 @@ fn expect_headlines(arguments: Str, expected: Str, exit_code: Int) {
 }
 
 // What a command with --log prints, once its report and exit code are checked against that log.
-fn checked_output(arguments: Str) -> Text {
+pub fn checked_output(arguments: Str) -> Text {
   ended = result_of(arguments)
   reader.expect_report_fits_log(ended.stdout, ended.exit_code)
   ended.stdout
 }
 
 // The lines of the log, without their numbers.
-fn logged_polls(output: Str) -> List<Text> {
+pub fn logged_polls(output: Str) -> List<Text> {
   lines = output.cut_text("\n\n").0.lines()
   lines.map(line => "{line[line.find_or_end(' ')..].trim()}")
 }
@@ -65,51 +62,6 @@ test "the log gives each kind of bad echo its evidence" with scenarios {
     ("--chafe ground --seed 300", "echo ERRATIC, low at rest, 18 edges sent, 17 heard"),
   )
   expect result_of("--log {fault}").stdout.contains(words)
-}
-
-test "a wrong command line is refused" with scenarios {
-  (arguments, message) = each(
-    ("--rate motor=101", "--rate: must be from -50 to 100"),
-    ("--drift motor=-21", "--drift: must be from -20 to 20"),
-    ("--rise 0", "--rise: must be from 1 to 1000"),
-    ("--rounds 0", "--rounds: must be at least 1"),
-    ("--rounds -99999999999999999999", "--rounds is out of range"),
-    ("--rounds=", "--rounds has to be an integer"),
-    ("--seed 99999999999999999999", "--seed is out of range"),
-    ("--dead bell", "--dead has to be one of battery, motor, pedals, display, light"),
-    ("--short ground --chafe supply", "--short and --chafe can't be used together"),
-    ("--short ground@motor --chafe supply@light", "--short and --chafe can't be used together"),
-    ("--short frame", "--short has to be one of ground, supply"),
-    ("--chafe frame@motor", "--chafe has to be one of ground, supply"),
-    ("--unplug battery", "--unplug: the battery can't be unplugged"),
-    ("--unplug=battery", "--unplug: the battery can't be unplugged"),
-    ("--unplug bell", "--unplug has to be one of motor, pedals, display, light"),
-    ("--rise slow", "--rise has to be an integer"),
-    ("--rise 1001@motor", "--rise: must be from 1 to 1000"),
-    ("--rounds 3@motor", "--rounds has to be an integer"),
-  )
-  expect_refusal(arguments, message)
-}
-
-test "an unknown place is refused" with scenarios {
-  (option, value) = each(("--short", "ground"), ("--chafe", "supply"), ("--rise", "40"))
-  place = each("bell", "", "motor@light")
-  message = "{option}: the place has to be one of battery, motor, pedals, display, light"
-  expect_refusal("{option} {value}@{place}", message)
-}
-
-test "a wire fault acts alike on any stretch, unless it's beyond a cut" with scenarios {
-  fault = each("--short ground", "--short=supply", "--chafe ground", "--rise 40", "--rise=7")
-  (stretch, is_felt) = each(("battery", true), ("pedals", true), ("display", false))
-  expect result_of("--log {fault}@{stretch}") == result_of("--log {fault}")
-  expect result_of("--log --cut pedals {fault}@{stretch}")
-    == result_of("--log --cut pedals {if is_felt { fault } else { "" }}")
-}
-
-test "the last use of an option gives both its value and its place" with scenarios {
-  expect result_of("--cut motor --rise 20@light --rise 40") == result_of("--cut motor --rise 40")
-  expect result_of("--cut motor --rise 40 --rise 20@light") == result_of("--cut motor")
-  expect result_of("--cut motor --cut light") == result_of("--cut light")
 }
 
 test "the report on a dead display" with scenarios {
@@ -168,62 +120,6 @@ test "nothing is to be replaced on a suspicion" with scenarios {
   expect output.contains("Test again with more --rounds.") and not output.contains("replace")
 }
 
-// A fault with no stretch is left to the default one.
-type CableFault =
-  | short(Rail, stretch: Part?)
-  | chafe(Rail, stretch: Part?)
-  | rise(Micros, stretch: Part?)
-  | cut(Part)
-
-type NodeFault = dead | flaky | garble | twin | rate(RatePercent) | drift(DriftPercent)
-type NodeFaults = List<(Part, NodeFault)> where it.size <= 6
-type Unpluggable = motor | pedals | display | light
-
-data CommandLine {
-  seed: u32,
-  rounds: QuickRounds,
-  cable_fault: CableFault?,
-  unplugged: Unpluggable?,
-  node_faults: NodeFaults,
-}
-
-fn CommandLine.arguments(self) -> Text {
-  var arguments = "--log --seed {@seed} --rounds {@rounds}"
-  if @cable_fault is some(fault) { arguments.add(" {cable_option(fault)}") }
-  if @unplugged is some(part) { arguments.add(" --unplug {part.name}") }
-  for (part, fault) in @node_faults { arguments.add(" {node_option(part, fault)}") }
-  arguments
-}
-
-fn place(stretch: Part?) -> Text {
-  if stretch is some(part) { "@{part.name}" } else { "" }
-}
-
-fn cable_option(fault: CableFault) -> Text {
-  match fault {
-    :short(rail, stretch) => "--short {rail.name}{place(stretch)}"
-    :chafe(rail, stretch) => "--chafe {rail.name}{place(stretch)}"
-    :rise(micros, stretch) => "--rise {micros}{place(stretch)}"
-    :cut(part) => "--cut {part.name}"
-  }
-}
-
-fn node_option(part: Part, fault: NodeFault) -> Text {
-  match fault {
-    :dead => "--dead {part.name}"
-    :flaky => "--flaky {part.name}"
-    :garble => "--garble {part.name}"
-    :twin => "--twin {part.name}"
-    :rate(percent) => "--rate {part.name}={percent}"
-    :drift(percent) => "--drift {part.name}={percent}"
-  }
-}
-
-test "whatever is wrong, the report and the exit code agree with the log" (command: CommandLine)
-    with scenarios {
-  _ = checked_output(command.arguments())
-}
-
 test "a report with many findings has them all" with scenarios {
   clocks = "--drift battery=-20 --rate motor=+20"
   others = "--flaky battery --twin pedals --dead display --garble light"
@@ -235,41 +131,6 @@ test "a report with many findings has them all" with scenarios {
 test "a rise that a short nudged past the limit is cited for the short" with scenarios {
   output = checked_output("--log --chafe ground --rise 10 --seed 714")
   expect output.contains("echo SLOW") and not output.contains("rises too slowly")
-}
-
-test "faults that are unplugged leave the rest healthy" with scenarios {
-  arguments = "--short ground@display --twin display --unplug display --rounds 1"
-  expected = """
-    wire     3 of 3 echoes good
-    battery  1 of 1 replies good, 19,970 to 20,084 bit/s
-    motor    1 of 1 replies good, 19,910 to 20,053 bit/s
-    pedals   1 of 1 replies good, 19,994 to 20,065 bit/s
-    display  unplugged
-    light    unplugged
-
-    HEALTHY as far as the pedals: every echo and every reply was good.
-    """
-  expect_report(arguments, expected, exit_code: 0)
-}
-
-test "the last part on the cable is the last that's plugged in" with scenarios {
-  arguments = "--dead battery --unplug motor"
-  expected = """
-    wire     8 of 8 echoes good
-    battery  0 of 8 replies good
-    motor    unplugged
-    pedals   unplugged
-    display  unplugged
-    light    unplugged
-
-    FAULT: no reply from the battery, though the tester's echo is good.
-      It's last on the cable, so check that stretch as well as the battery.
-      Evidence, from 8 polls: #1, #2, #3, #4, #5, #6, #7, #8
-        #1   battery  echo good, rise 2.0 us | NO REPLY
-        #2   battery  echo good, rise 2.0 us | NO REPLY
-        #3   battery  echo good, rise 2.0 us | NO REPLY
-    """
-  expect_report(arguments, expected, exit_code: 1)
 }
 
 test "a short is located, and the log's numbers carry on from run to run" with scenarios {
@@ -470,16 +331,6 @@ test "--locate changes nothing if every echo is good" with scenarios {
         #5   light    echo good, rise 2.0 us | NO REPLY
     """
   expect_report(arguments, expected, exit_code: 1)
-}
-
-test "whatever is wrong and wherever, the report of --locate agrees with its log" (
-  command: CommandLine,
-  cable_fault: CableFault,
-) with scenarios {
-  faulty = CommandLine { ..command, cable_fault }
-  output = checked_output("--locate {faulty.arguments()}")
-  expect output.contains("LOCATED")
-    == logged_polls(output).any(line => not line.contains("echo good"))
 }
 
 test "each run of a search is what --unplug gives by hand" (seed: u32, is_quick: Bool)
@@ -756,18 +607,6 @@ test "a quick search's clean run waits on what would be a cut by hand, and stops
   expect_report(arguments, expected, exit_code: 1)
 }
 
-test "whatever is wrong, --quick keeps the exit code, and its report agrees with its log" (
-  command: CommandLine,
-  locates: Bool,
-) with scenarios {
-  var arguments = command.arguments()
-  if locates { arguments.add(" --locate") }
-  quick = result_of("--quick {arguments}")
-  expect quick.exit_code == result_of(arguments).exit_code
-  expect quick.stdout.contains("FAULT") or not quick.stdout.contains("stopped after")
-  reader.expect_report_fits_log(quick.stdout, quick.exit_code, command.rounds)
-}
-
 test "a dead part doesn't make a quick search miss a chafe" (seed: u32, rail: Rail) with scenarios {
   quick = result_of("--quick --locate --seed {seed} --chafe {rail.name} --dead battery")
   expect quick.stdout.contains("between the tester and the battery")
@@ -925,37 +764,4 @@ test "a search weighs a part's garbled replies in its clean run alone" with scen
   (rounds, has_twin) = each((5, true), (6, false))
   output = checked_output("--locate --log --rounds {rounds} {faults}")
   expect output.contains("OUT OF STEP") and output.contains("answer together") == has_twin
-}
-
-test "more than 200,000 rounds are refused" with scenarios {
-  // Each of these would stop after a few rounds, if it ran.
-  arguments = each(
-    "--quick --dead display --rounds 200001",
-    "--quick --flaky motor --seed 2 --rounds 1000000000",
-    "--quick --dead display --rounds 99999999999999999999",
-    "--quick --dead display --rounds=+99999999999999999999",
-  )
-  expect_refusal(arguments, "--rounds: must be at most 200000")
-}
-
-test "an option takes just the choices that --help and its refusal offer" with scenarios {
-  lines = result_of("--help").stdout.lines().filter(line => line.contains("(one of "))
-  expect lines.size == 8
-  for line in lines {
-    option = line.trim().cut(' ').0
-    offered = line.cut_text("(one of ").1?.cut(')').0 else panic("{line} offers nothing")
-    expect result_of("{option} wheel").stderr
-      == "bikebus: {option} has to be one of {offered} (see --help)\n"
-
-    for choice in Part.all.map(part => "{part.name}") + Rail.all.map(rail => "{rail.name}") {
-      is_taken = result_of("--rounds 1 {option} {choice}").exit_code != 2
-      expect (option, choice, is_taken) == (option, choice, offered.split_text(", ").has(choice))
-    }
-  }
-}
-
-test "--unplug leaves just the parts before the one that it names" with scenarios {
-  unplugged = each(Part.all[1..])
-  summary = result_of("--rounds 1 --unplug {unplugged.name}").stdout.lines()[1..6]
-  for at, line in summary { expect line.ends_with("unplugged") == (at >= Int(unplugged)) }
 }
