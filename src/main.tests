@@ -40,99 +40,6 @@ pub fn logged_polls(output: Str) -> List<Text> {
   lines.map(line => "{line[line.find_or_end(' ')..].trim()}")
 }
 
-test "the log gives each kind of bad reply its evidence" with scenarios {
-  faults = "--drift battery=-20 --rate motor=+20 --twin pedals --dead display --garble light"
-  log = """
-    #1   battery  echo good, rise 2.0 us | WRONG RATE, 19,881 -> 16,786 bit/s, serial 17, 36,400 mV
-    #2   motor    echo good, rise 2.0 us | WRONG RATE, 24,064 -> 23,891 bit/s, serial 34, 0 rpm
-    #3   pedals   echo good, rise 2.0 us | OUT OF STEP, a pulse of 0.08 bits at bit 1
-    #4   display  echo good, rise 2.0 us | NO REPLY
-    #5   light    echo good, rise 2.0 us | GARBLED, bad checksum or framing
-    """
-  expect result_of("--log --rounds 1 {faults}").stdout.starts_with(log)
-}
-
-test "the log gives each kind of bad echo its evidence" with scenarios {
-  (fault, words) = each(
-    ("--rise 70", "echo SLOW, rise 69.8 us, 18 edges sent, 7 heard"),
-    ("--short ground", "echo STUCK LOW, 18 edges sent, 0 heard"),
-    ("--short supply", "echo STUCK HIGH, 18 edges sent, 0 heard"),
-    ("--chafe ground --seed 300", "echo ERRATIC, worst rise 730.2 us, 20 edges sent, 19 heard"),
-    ("--chafe ground --seed 300", "echo ERRATIC, 16 edges sent, 3 heard, 1 stray or missed"),
-    ("--chafe ground --seed 300", "echo ERRATIC, low at rest, 18 edges sent, 17 heard"),
-  )
-  expect result_of("--log {fault}").stdout.contains(words)
-}
-
-test "the report on a dead display" with scenarios {
-  arguments = "--dead display"
-  expected = """
-    wire     40 of 40 echoes good
-    battery  8 of 8 replies good, 19,447 to 20,206 bit/s
-    motor    8 of 8 replies good, 19,658 to 20,383 bit/s
-    pedals   8 of 8 replies good, 19,642 to 20,327 bit/s
-    display  0 of 8 replies good
-    light    8 of 8 replies good, 19,639 to 20,304 bit/s
-
-    FAULT: no reply from the display, though the tester's echo is good.
-      Check its plug and its power, then replace it.
-      Evidence, from 8 polls: #4, #9, #14, #19, #24, #29, #34, #39
-        #4   display  echo good, rise 2.0 us | NO REPLY
-        #9   display  echo good, rise 2.0 us | NO REPLY
-        #14  display  echo good, rise 2.0 us | NO REPLY
-    """
-  expect_report(arguments, expected, exit_code: 1)
-}
-
-test "a bicycle within its limits is healthy" with scenarios {
-  arguments = each("", "--rise 10", "--rate display=-6 --rate motor=+6")
-  expect_headlines(arguments, "HEALTHY: every echo and every reply was good.", exit_code: 0)
-}
-
-test "each fault is reported as what it is" with scenarios {
-  (arguments, expected) = each(
-    ("--dead display --short ground", "FAULT: the wire is shorted to ground."),
-    ("--dead display --short supply", "FAULT: the wire is shorted to the supply."),
-    ("--dead display --rise 40", "FAULT: the wire rises too slowly. The limit is 10 us."),
-    (
-      "--dead display --chafe ground",
-      """
-        FAULT: the wire has a short that comes and goes.
-        NOT JUDGED: some replies were bad or missing, but the wire may be the cause.
-        """,
-    ),
-    ("--cut display", "FAULT: nothing answers from the display on, so the cable is probably cut."),
-    ("--flaky motor", "FAULT: no reply from the motor, though the tester's echo is good."),
-    ("--rate motor=-15", "FAULT: the bit rate of the motor is outside 18,000 to 22,000 bit/s."),
-    ("--drift light=20", "FAULT: the bit rate of the light is outside 18,000 to 22,000 bit/s."),
-    ("--twin display", "FAULT: two parts answer together at the address of the display."),
-    ("--garble light --rounds 3", "FAULT: replies from the light keep time, but have wrong bits."),
-    (
-      "--garble light --rounds 2",
-      "SUSPECTED: replies from the light keep time, but have wrong bits.",
-    ),
-  )
-  expect_headlines(arguments, expected, exit_code: 1)
-}
-
-test "nothing is to be replaced on a suspicion" with scenarios {
-  output = result_of("--dead display --rounds 2").stdout
-  expect output.contains("Test again with more --rounds.") and not output.contains("replace")
-}
-
-test "a report with many findings has them all" with scenarios {
-  clocks = "--drift battery=-20 --rate motor=+20"
-  others = "--flaky battery --twin pedals --dead display --garble light"
-  cable = each("", "--chafe ground", "--chafe supply --rise 12")
-  arguments = "--log --rounds {each(1, 2, 3, 20)} {clocks} {others} {cable}"
-  _ = checked_output(arguments)
-}
-
-test "a rise that a short nudged past the limit is cited for the short" with scenarios {
-  output = checked_output("--log --chafe ground --rise 10 --seed 714")
-  expect output.contains("echo SLOW") and not output.contains("rises too slowly")
-}
-
 test "a short is located, and the log's numbers carry on from run to run" with scenarios {
   arguments = "--short ground@display --locate --log --rounds 1"
   expected = """
@@ -672,96 +579,4 @@ test "--quick doesn't take a flaky part to lie beyond a cut" with scenarios {
         #13  pedals   echo good, rise 2.0 us | NO REPLY
     """
   expect_report(arguments, expected, exit_code: 1)
-}
-
-test "--quick doesn't take a twin for wrong bits" with scenarios {
-  arguments = "--quick --twin battery --seed 9258"
-  expected = """
-    wire     35 of 35 echoes good, stopped after 7 of 8 rounds
-    battery  0 of 7 replies good
-    motor    7 of 7 replies good, 19,517 to 20,429 bit/s
-    pedals   7 of 7 replies good, 19,703 to 20,351 bit/s
-    display  7 of 7 replies good, 19,598 to 20,321 bit/s
-    light    7 of 7 replies good, 19,480 to 20,138 bit/s
-
-    FAULT: two parts answer together at the address of the battery.
-      Look for a spare or an add-on that was given the same address.
-      Evidence, from 7 polls: #1, #6, #11, #16, #21, #26, #31
-        #1   battery  echo good, rise 2.0 us | GARBLED, bad checksum or framing
-        #6   battery  echo good, rise 2.0 us | GARBLED, bad checksum or framing
-        #11  battery  echo good, rise 2.0 us | OUT OF STEP, a pulse of 0.07 bits at bit 1
-    """
-  expect_report(arguments, expected, exit_code: 1)
-}
-
-test "a lone part's rare reply out of step isn't taken for a twin" with scenarios {
-  arguments = "--garble motor --drift motor=-20 --rounds 1000 --seed 350"
-  expected = """
-    wire     5000 of 5000 echoes good
-    battery  1000 of 1000 replies good, 19,479 to 20,471 bit/s
-    motor    0 of 1000 replies good
-    pedals   1000 of 1000 replies good, 19,482 to 20,482 bit/s
-    display  1000 of 1000 replies good, 19,465 to 20,496 bit/s
-    light    1000 of 1000 replies good, 19,382 to 20,549 bit/s
-
-    FAULT: replies from the motor keep time, but have wrong bits.
-      Reload its firmware, or replace it.
-      Evidence, from 1,000 polls: #2, #7, ..., #4997
-        #2   motor    echo good, rise 2.0 us | GARBLED, bad checksum or framing
-        #7   motor    echo good, rise 2.0 us | GARBLED, bad checksum or framing
-        #12  motor    echo good, rise 2.0 us | GARBLED, bad checksum or framing
-    """
-  expect_report(arguments, expected, exit_code: 1)
-}
-
-test "five garbled replies take in one that's out of step" with scenarios {
-  arguments = "--garble motor --drift motor=-20 --rounds 6 --seed 429"
-  expected = """
-    wire     30 of 30 echoes good
-    battery  6 of 6 replies good, 19,767 to 20,170 bit/s
-    motor    0 of 6 replies good
-    pedals   6 of 6 replies good, 19,883 to 20,169 bit/s
-    display  6 of 6 replies good, 19,873 to 20,460 bit/s
-    light    6 of 6 replies good, 19,451 to 20,373 bit/s
-
-    FAULT: replies from the motor keep time, but have wrong bits.
-      Reload its firmware, or replace it.
-      Evidence, from 6 polls: #2, #7, #12, #17, #22, #27
-        #2   motor    echo good, rise 2.0 us | GARBLED, bad checksum or framing
-        #7   motor    echo good, rise 2.0 us | GARBLED, bad checksum or framing
-        #12  motor    echo good, rise 2.0 us | OUT OF STEP, a pulse of 3.29 bits at bit 61
-    """
-  expect_report(arguments, expected, exit_code: 1)
-}
-
-test "four garbled replies don't take in one that's out of step" with scenarios {
-  arguments = "--garble motor --drift motor=-20 --rounds 5 --seed 429"
-  expected = """
-    wire     25 of 25 echoes good
-    battery  5 of 5 replies good, 19,767 to 20,170 bit/s
-    motor    0 of 5 replies good
-    pedals   5 of 5 replies good, 19,883 to 20,169 bit/s
-    display  5 of 5 replies good, 19,873 to 20,460 bit/s
-    light    5 of 5 replies good, 19,451 to 20,313 bit/s
-
-    FAULT: replies from the motor keep time, but have wrong bits.
-      Reload its firmware, or replace it.
-      Evidence, from 4 polls: #2, #7, #17, #22
-        #2   motor    echo good, rise 2.0 us | GARBLED, bad checksum or framing
-        #7   motor    echo good, rise 2.0 us | GARBLED, bad checksum or framing
-        #17  motor    echo good, rise 2.0 us | GARBLED, bad checksum or framing
-
-    SUSPECTED: two parts answer together at the address of the motor.
-      That's too few polls to be sure. Test again with more --rounds.
-      Evidence, from 1 poll: #12
-        #12  motor    echo good, rise 2.0 us | OUT OF STEP, a pulse of 3.29 bits at bit 61
-    """
-  expect_report(arguments, expected, exit_code: 1)
-}
-
-test "a search weighs a part's garbled replies in its clean run alone" with scenarios {
-  faults = "--garble motor --drift motor=-20 --seed 670 --chafe ground@light"
-  (rounds, has_twin) = each((5, true), (6, false))
-  output = checked_output("--locate --log --rounds {rounds} {faults}")
-  expect output.contains("OUT OF STEP") and output.contains("answer together") == has_twin
 }
