@@ -77,6 +77,53 @@ test "the report on a dead display" with scenarios {
   expect_report(arguments, expected, exit_code: 1)
 }
 
+test "the report on a wrong rate and on one that drifts out" with scenarios {
+  arguments = "--rate motor=+20 --drift light=-20 --rounds 3"
+  expected = """
+    wire     15 of 15 echoes good
+    battery  3 of 3 replies good, 19,447 to 20,084 bit/s
+    motor    0 of 3 replies good, 23,741 to 24,152 bit/s
+    pedals   3 of 3 replies good, 19,643 to 20,064 bit/s
+    display  3 of 3 replies good, 19,903 to 20,340 bit/s
+    light    0 of 3 replies good, 16,246 to 19,932 bit/s
+
+    FAULT: the bit rate of the motor is outside 18,000 to 22,000 bit/s.
+      Its clock isn't holding its calibration. Replace it.
+      Evidence, from 3 polls: #2, #7, #12
+        #2   motor    echo good, rise 2.0 us | WRONG RATE, 24,064 -> 23,893 bit/s, serial 34, 0 rpm
+        #7   motor    echo good, rise 2.0 us | WRONG RATE, 24,016 -> 24,152 bit/s, serial 34, 0 rpm
+        #12  motor    echo good, rise 2.0 us | WRONG RATE, 23,850 -> 23,741 bit/s, serial 34, 0 rpm
+
+    FAULT: the bit rate of the light is outside 18,000 to 22,000 bit/s.
+      Its clock isn't holding its calibration. Replace it.
+      Evidence, from 3 polls: #5, #10, #15
+        #5   light    echo good, rise 2.0 us | WRONG RATE, 19,699 -> 16,291 bit/s, serial 85, 255 mA
+        #10  light    echo good, rise 2.0 us | WRONG RATE, 19,649 -> 16,246 bit/s, serial 85, 255 mA
+        #15  light    echo good, rise 2.0 us | WRONG RATE, 19,932 -> 16,494 bit/s, serial 85, 255 mA
+    """
+  expect_report(arguments, expected, exit_code: 1)
+}
+
+test "if no part answers, the report points to the tester's plug" with scenarios {
+  arguments = "--cut battery --rounds 1"
+  expected = """
+    wire     5 of 5 echoes good
+    battery  0 of 1 replies good
+    motor    0 of 1 replies good
+    pedals   0 of 1 replies good
+    display  0 of 1 replies good
+    light    0 of 1 replies good
+
+    FAULT: nothing answers from the battery on, so the cable is probably cut.
+      Check the tester's plug, and that the battery is switched on.
+      Evidence, from 5 polls: #1, #2, #3, #4, #5
+        #1   battery  echo good, rise 2.0 us | NO REPLY
+        #2   motor    echo good, rise 2.0 us | NO REPLY
+        #3   pedals   echo good, rise 2.0 us | NO REPLY
+    """
+  expect_report(arguments, expected, exit_code: 1)
+}
+
 test "nothing is to be replaced on a suspicion" with scenarios {
   output = result_of("--dead display --rounds 2").stdout
   expect output.contains("Test again with more --rounds.") and not output.contains("replace")

@@ -37,6 +37,26 @@ test "--quick stops for a dead display after three rounds" with scenarios {
   expect_report(arguments, expected, exit_code: 1)
 }
 
+test "--quick stops for a short after three rounds, even of one poll each" with scenarios {
+  arguments = "--quick --short supply --unplug motor"
+  expected = """
+    wire     0 of 3 echoes good, stopped after 3 of 8 rounds
+    battery  0 of 3 replies good
+    motor    unplugged
+    pedals   unplugged
+    display  unplugged
+    light    unplugged
+
+    FAULT: the wire is shorted to the supply.
+      Look for a bent pin in a plug, then unplug the parts one by one.
+      Evidence, from 3 polls: #1, #2, #3
+        #1   battery  echo STUCK HIGH, 18 edges sent, 0 heard | NO REPLY
+        #2   battery  echo STUCK HIGH, 18 edges sent, 0 heard | NO REPLY
+        #3   battery  echo STUCK HIGH, 18 edges sent, 0 heard | NO REPLY
+    """
+  expect_report(arguments, expected, exit_code: 1)
+}
+
 test "--quick waits for a flaky part's third silence, however many rounds it may make"
     with scenarios {
   arguments = "--quick --flaky motor --seed 2 --rounds 200000"
@@ -128,6 +148,68 @@ test "--quick doesn't take a flaky part to lie beyond a cut" with scenarios {
         #3   pedals   echo good, rise 2.0 us | NO REPLY
         #8   pedals   echo good, rise 2.0 us | NO REPLY
         #13  pedals   echo good, rise 2.0 us | NO REPLY
+    """
+  expect_report(arguments, expected, exit_code: 1)
+}
+
+test "a quick run that goes on after its watch can leave a chafe only suspected" with scenarios {
+  arguments = "--quick --log --chafe ground --dead battery --unplug motor --seed 17"
+  expected = """
+    #1   battery  echo good, rise 2.0 us | NO REPLY
+    #2   battery  echo good, rise 2.0 us | NO REPLY
+    #3   battery  echo ERRATIC, 18 edges sent, 22 heard, 4 stray or missed | NO REPLY
+    #4   battery  echo good, rise 2.0 us | NO REPLY
+    #5   battery  echo good, rise 2.0 us | NO REPLY
+    #6   battery  echo good, rise 2.0 us | NO REPLY
+    #7   battery  echo good, rise 2.0 us | NO REPLY
+    #8   battery  echo ERRATIC, 18 edges sent, 23 heard, 5 stray or missed | NO REPLY
+
+    wire     6 of 8 echoes good
+    battery  0 of 8 replies good
+    motor    unplugged
+    pedals   unplugged
+    display  unplugged
+    light    unplugged
+
+    SUSPECTED: the wire has a short that comes and goes.
+      That's too few polls to be sure. Test again with more --rounds.
+      Evidence, from 2 polls: #3, #8
+        #3   battery  echo ERRATIC, 18 edges sent, 22 heard, 4 stray or missed | NO REPLY
+        #8   battery  echo ERRATIC, 18 edges sent, 23 heard, 5 stray or missed | NO REPLY
+
+    NOT JUDGED: some replies were bad or missing, but the wire may be the cause.
+      No part is blamed. Mend the wire, then test again.
+      Evidence, from 6 polls: #1, #2, #4, #5, #6, #7
+        #1   battery  echo good, rise 2.0 us | NO REPLY
+        #2   battery  echo good, rise 2.0 us | NO REPLY
+        #4   battery  echo good, rise 2.0 us | NO REPLY
+    """
+  expect_report(arguments, expected, exit_code: 1)
+}
+
+test "if the usual probe makes a quick run's fault, the watch follows it" with scenarios {
+  arguments = "--quick --log --chafe supply --unplug pedals --seed 3"
+  expected = """
+    #1   battery  echo good, rise 2.0 us | 19,823 -> 20,079 bit/s, serial 17, 36,400 mV
+    #2   motor    echo good, rise 2.0 us | 20,033 -> 20,050 bit/s, serial 34, 0 rpm
+    #3   battery  echo ERRATIC, 18 edges sent, 16 heard, 1 stray or missed | GARBLED, bad checksum or framing
+    #4   motor    echo ERRATIC, 20 edges sent, 20 heard, 2 stray or missed | 20,133 -> 20,050 bit/s, serial 34, 0 rpm
+    #5   battery  echo good, rise 2.0 us | 19,815 -> 19,758 bit/s, serial 17, 36,400 mV
+    #6   motor    echo ERRATIC, 22 edges sent, 24 heard, 7 stray or missed | GARBLED, bad checksum or framing
+
+    wire     3 of 6 echoes good, stopped after 3 of 8 rounds
+    battery  2 of 3 replies good, 19,758 to 20,079 bit/s
+    motor    2 of 3 replies good, 20,033 to 20,133 bit/s
+    pedals   unplugged
+    display  unplugged
+    light    unplugged
+
+    FAULT: the wire has a short that comes and goes.
+      Look for chafing where the cable bends or enters the frame.
+      Evidence, from 3 polls: #3, #4, #6
+        #3   battery  echo ERRATIC, 18 edges sent, 16 heard, 1 stray or missed | GARBLED, bad checksum or framing
+        #4   motor    echo ERRATIC, 20 edges sent, 20 heard, 2 stray or missed | 20,133 -> 20,050 bit/s, serial 34, 0 rpm
+        #6   motor    echo ERRATIC, 22 edges sent, 24 heard, 7 stray or missed | GARBLED, bad checksum or framing
     """
   expect_report(arguments, expected, exit_code: 1)
 }

@@ -125,6 +125,32 @@ test "of two wire faults, the nearer is located and both are reported" with scen
   expect_report(arguments, expected, exit_code: 1)
 }
 
+test "a search goes by the last --rise and the last --cut" with scenarios {
+  arguments = "--rise 40@motor --rise=11@light --cut motor --cut light --locate --rounds 1"
+  expected = """
+    run 1    0 of 5 echoes good, from #1, as far as the light
+    run 2    4 of 4 echoes good, from #6, as far as the display
+    battery  1 of 1 replies good, 19,970 to 20,084 bit/s
+    motor    1 of 1 replies good, 19,910 to 20,053 bit/s
+    pedals   1 of 1 replies good, 19,994 to 20,066 bit/s
+    display  1 of 1 replies good, 20,025 to 20,341 bit/s
+    light    unplugged
+
+    LOCATED: the nearest wire fault is between the display and the light.
+      Check that stretch, its plugs and the light, then test again.
+      Echo failed with it, in 5 polls: #1, #2, #3, #4, #5
+      Echo good without it, in 4 polls: #6, #7, #8, #9
+
+    FAULT: the wire rises too slowly. The limit is 10 us.
+      Look for water or corrosion in the plugs, or a weak pull-up.
+      Evidence, from 5 polls: #1, #2, #3, #4, #5
+        #1   battery  echo SLOW, rise 11.0 us, 18 edges sent, 18 heard | 20,084 -> 19,971 bit/s, serial 17, 36,400 mV
+        #2   motor    echo SLOW, rise 11.0 us, 20 edges sent, 20 heard | 20,053 -> 19,912 bit/s, serial 34, 0 rpm
+        #3   pedals   echo SLOW, rise 11.0 us, 18 edges sent, 18 heard | 19,994 -> 20,070 bit/s, serial 51, 0 W
+    """
+  expect_report(arguments, expected, exit_code: 1)
+}
+
 test "a search keeps to --unplug, and reports no cut" with scenarios {
   arguments = "--short supply@pedals --dead battery --dead motor --unplug light --locate"
   expected = """

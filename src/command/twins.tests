@@ -93,3 +93,30 @@ test "--quick doesn't take a twin for wrong bits" with scenarios {
     """
   expect_report(arguments, expected, exit_code: 1)
 }
+
+test "a twin can pass for wrong bits if a quick run has too few rounds to wait" with scenarios {
+  arguments = "--quick --twin battery --seed 9258 --rounds 6"
+  expected = """
+    wire     30 of 30 echoes good
+    battery  0 of 6 replies good
+    motor    6 of 6 replies good, 19,517 to 20,429 bit/s
+    pedals   6 of 6 replies good, 19,703 to 20,351 bit/s
+    display  6 of 6 replies good, 19,598 to 20,321 bit/s
+    light    6 of 6 replies good, 19,480 to 20,138 bit/s
+
+    FAULT: replies from the battery keep time, but have wrong bits.
+      Reload its firmware, or replace it.
+      Evidence, from 3 polls: #1, #6, #21
+        #1   battery  echo good, rise 2.0 us | GARBLED, bad checksum or framing
+        #6   battery  echo good, rise 2.0 us | GARBLED, bad checksum or framing
+        #21  battery  echo good, rise 2.0 us | GARBLED, bad checksum or framing
+
+    FAULT: two parts answer together at the address of the battery.
+      Look for a spare or an add-on that was given the same address.
+      Evidence, from 3 polls: #11, #16, #26
+        #11  battery  echo good, rise 2.0 us | OUT OF STEP, a pulse of 0.07 bits at bit 1
+        #16  battery  echo good, rise 2.0 us | OUT OF STEP, a pulse of 0.85 bits at bit 1
+        #26  battery  echo good, rise 2.0 us | OUT OF STEP, a pulse of 0.38 bits at bit 1
+    """
+  expect_report(arguments, expected, exit_code: 1)
+}
