@@ -8,7 +8,7 @@ import ./parts { Part }
 import ./tester { Poll }
 
 pub type WireFault = short_to_ground | short_to_supply | passing_short | slow_edges
-pub type PartFault = silent | wrong_rate | collision | garbled
+pub type PartFault = silent | wrong_rate | collision | wrong_bits
 
 pub type Cause =
   | wire(WireFault)
@@ -41,7 +41,7 @@ spec fn supports(poll: Poll, cause: Cause) -> Bool {
     :part(part, fault) => echo is :good and poll.part == part and match fault {
       :silent => poll.reply is :silence
       :wrong_rate => poll.reply is :wrong_rate(_)
-      :collision | :garbled => poll.reply is :overlapped(_) | :garbled
+      :collision | :wrong_bits => poll.reply is :out_of_step(_) | :garbled
     }
   }
 }
@@ -64,8 +64,8 @@ spec fn fits_run(cause: Cause, polls: [Poll], procedure: Procedure) -> Bool {
         or last_part is :battery
         or not is_silent_from(min(Int(part), Int(last_part) - 1), polls)
       :collision => not is_garbled_five_to_one(part, polls)
-        and any poll in polls { poll.part == part and poll.reply is :overlapped(_) }
-      :wrong_rate | :garbled => true
+        and any poll in polls { poll.part == part and poll.reply is :out_of_step(_) }
+      :wrong_rate | :wrong_bits => true
     }
   }
 }
@@ -104,8 +104,8 @@ spec fn counts_toward(poll: Poll, cause: Cause, polls: [Poll]) -> Bool {
   supports(poll, cause)
     and if cause is :part(part, fault) and poll.reply is :garbled {
       (fault is :collision) == is_mostly_out_of_step(part, polls)
-    } else if cause is :part(part, fault) and poll.reply is :overlapped(_) {
-      (fault is :garbled) == is_garbled_five_to_one(part, polls)
+    } else if cause is :part(part, fault) and poll.reply is :out_of_step(_) {
+      (fault is :wrong_bits) == is_garbled_five_to_one(part, polls)
     } else if is_borderline(poll) {
       (cause is :wire(:passing_short)) == has_short(polls)
     } else {
@@ -127,13 +127,13 @@ spec fn is_ascending(numbers: [Int]) -> Bool {
 }
 
 spec fn is_mostly_out_of_step(part: Part, polls: [Poll]) -> Bool {
-  polls.count(poll => poll.part == part and poll.reply is :overlapped(_))
+  polls.count(poll => poll.part == part and poll.reply is :out_of_step(_))
     > polls.count(poll => poll.part == part and poll.reply is :garbled)
 }
 
 spec fn is_garbled_five_to_one(part: Part, polls: [Poll]) -> Bool {
   polls.count(poll => poll.part == part and poll.reply is :garbled)
-    >= 5 * polls.count(poll => poll.part == part and poll.reply is :overlapped(_))
+    >= 5 * polls.count(poll => poll.part == part and poll.reply is :out_of_step(_))
 }
 
 spec fn is_silent_from(position: Int, polls: [Poll]) -> Bool {
@@ -151,7 +151,7 @@ pub spec fn gives_fault(polls: [Poll], last_part: Part) -> Bool {
 
 pub spec fn gives_cut_or_wrong_bits(polls: [Poll], last_part: Part) -> Bool {
   any cause: Cause {
-    cause is :cut_before(_) | :part(_, :garbled) and is_firm(cause, polls, last_part)
+    cause is :cut_before(_) | :part(_, :wrong_bits) and is_firm(cause, polls, last_part)
   }
 }
 
@@ -375,8 +375,8 @@ fn Overview.new(polls: [Poll], procedure: Procedure) -> Overview {
 
 // Two senders are seldom in step, so one stray edge doesn't explain a run of garbled replies.
 fn is_mostly_overlapped(part: Part, polls: [Poll]) -> Bool {
-  overlapped = polls.count(poll => poll.part == part and poll.reply is :overlapped(_))
-  overlapped > polls.count(poll => poll.part == part and poll.reply is :garbled)
+  out_of_step = polls.count(poll => poll.part == part and poll.reply is :out_of_step(_))
+  out_of_step > polls.count(poll => poll.part == part and poll.reply is :garbled)
 }
 
 // A lone sender with wrong bits and a sliding clock is out of step now and then. It's taken to be
@@ -384,9 +384,9 @@ fn is_mostly_overlapped(part: Part, polls: [Poll]) -> Bool {
 const lone_sender_ratio = 5
 
 fn is_nearly_always_garbled(part: Part, polls: [Poll]) -> Bool {
-  overlapped = polls.count(poll => poll.part == part and poll.reply is :overlapped(_))
+  out_of_step = polls.count(poll => poll.part == part and poll.reply is :out_of_step(_))
   polls.count(poll => poll.part == part and poll.reply is :garbled)
-    >= lone_sender_ratio * overlapped
+    >= lone_sender_ratio * out_of_step
 }
 
 // If the last two or more parts on the cable never answer, one cut is likelier than several deaths.
@@ -423,9 +423,9 @@ fn Overview.explain_reply(self, poll: Poll) -> Cause? {
     :good(_) => return none
     :silence => :silent
     :wrong_rate(_) => :wrong_rate
-    :overlapped(_) => if @garbling.has(poll.part) { :garbled } else { :collision }
+    :out_of_step(_) => if @garbling.has(poll.part) { :wrong_bits } else { :collision }
     // Two senders that happen to be in step spoil the bits and leave the timing clean.
-    :garbled => if @overlapping.has(poll.part) { :collision } else { :garbled }
+    :garbled => if @overlapping.has(poll.part) { :collision } else { :wrong_bits }
   }
 
   if @has_failed_echo { return :withheld }

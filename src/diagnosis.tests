@@ -99,7 +99,7 @@ table Trouble   | defect: Defect? | fault: PartFault? {
   slightly_fast | :rate(5)        | none
   twin          | none            | :collision
   flaky         | :flaky          | :silent
-  garbled       | :garbled        | :garbled
+  wrong_bits    | :wrong_bits     | :wrong_bits
   half_rate     | :rate(-50)      | :wrong_rate
   double_rate   | :rate(100)      | :wrong_rate
   slowing       | :drift(-20)     | :wrong_rate
@@ -127,7 +127,7 @@ fn faults_in(polls: [Poll]) -> Set<Cause> {
 }
 
 // Each of these can pass for another, or for a cut, in a few rounds.
-type Lookalike = sound | dead | flaky | twin | garbled
+type Lookalike = sound | dead | flaky | twin | wrong_bits
 
 test "on a sound wire, a long run takes back none of a quick run's faults" (
   seed: Int,
@@ -140,7 +140,7 @@ test "on a sound wire, a long run takes back none of a quick run's faults" (
       :sound => {}
       :dead => setup.defects.push((part, :dead))
       :flaky => setup.defects.push((part, :flaky))
-      :garbled => setup.defects.push((part, :garbled))
+      :wrong_bits => setup.defects.push((part, :wrong_bits))
       :twin => setup.twins.push(part)
     }
   }
@@ -150,8 +150,8 @@ test "on a sound wire, a long run takes back none of a quick run's faults" (
 }
 
 test "a slow, garbled reply isn't interrupted and then taken for a short" {
-  setup = Setup { defects: [(:light, :rate(-50)), (:light, :garbled)] }
-  expect causes_of(setup, 1000) == [:part(:light, :garbled)]
+  setup = Setup { defects: [(:light, :rate(-50)), (:light, :wrong_bits)] }
+  expect causes_of(setup, 1000) == [:part(:light, :wrong_bits)]
 }
 
 test "a short that delays one rise a little isn't taken for slow edges" {
@@ -173,15 +173,15 @@ test "with no short, a wire that's barely past the limit is slow" {
 test "garbled replies count toward a collision only if more replies were out of step" {
   clean = with Wire = Bike(Setup {}) { tester.poll(:light) }
   garbled = Poll { ..clean, reply: :garbled }
-  overlapped = Poll {
+  out_of_step = Poll {
     ..clean,
-    reply: :overlapped(Misfit { position: 1, width: 900, rate: 20_000 }),
+    reply: :out_of_step(Misfit { position: 1, width: 900, rate: 20_000 }),
   }
 
-  expect diagnose([overlapped, garbled, overlapped])
+  expect diagnose([out_of_step, garbled, out_of_step])
     == [Finding { cause: :part(:light, :collision), cited: [0, 1, 2] }]
-  expect diagnose([garbled, overlapped, garbled]) == [
-    Finding { cause: :part(:light, :garbled), cited: [0, 2] },
+  expect diagnose([garbled, out_of_step, garbled]) == [
+    Finding { cause: :part(:light, :wrong_bits), cited: [0, 2] },
     Finding { cause: :part(:light, :collision), cited: [1] },
   ]
 }
@@ -218,7 +218,7 @@ const some_answer = Answer { message: bike.message_of(:motor), first_rate: 1, la
 table ReplyKind | reply: Reply {
   good          | :good(some_answer)
   wrong_rate    | :wrong_rate(some_answer)
-  overlapped    | :overlapped(Misfit { position: 1, width: 900, rate: 20_000 })
+  out_of_step   | :out_of_step(Misfit { position: 1, width: 900, rate: 20_000 })
   garbled       | :garbled
   silence       | :silence
 }
@@ -229,7 +229,7 @@ fn expect_tally_agrees(polls: [Poll], last_part: Part) {
   faults = diagnose(polls, last_part).filter(finding => finding.is_fault())
   expect tally.shows_fault() == not faults.is_empty()
   expect tally.shows_cut_or_wrong_bits(last_part)
-    == faults.any(fault => fault.cause is :cut_before(_) | :part(_, :garbled))
+    == faults.any(fault => fault.cause is :cut_before(_) | :part(_, :wrong_bits))
 }
 
 type ThreeOrMoreRounds = List<[ReplyKind; 5]> where 3 <= it.size <= 7
@@ -268,7 +268,7 @@ test "a part's spoiled replies are shared out by its own counts" (
   for part in Part.all {
     (garbled, out_of_step) = counts[Int(part)]
     for at in 0..garbled + out_of_step {
-      kind: ReplyKind = if at < out_of_step { :overlapped } else { :garbled }
+      kind: ReplyKind = if at < out_of_step { :out_of_step } else { :garbled }
       polls.push(Poll { part, echo: sound_echo, reply: kind.reply })
     }
 
@@ -280,7 +280,7 @@ test "a part's spoiled replies are shared out by its own counts" (
       (garbled, out_of_step)
     }
 
-    if wrong_bits > 0 { expected[:part(part, :garbled)] = wrong_bits }
+    if wrong_bits > 0 { expected[:part(part, :wrong_bits)] = wrong_bits }
     if collision > 0 { expected[:part(part, :collision)] = collision }
   }
 

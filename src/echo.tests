@@ -115,7 +115,7 @@ test "a blip at any moment of a poll spoils its echo, or else is heard as a bad 
       expect polled.echo.verdict() == :erratic and polled.echo.upsets > 0
       expect polled.echo.edges_heard > clean.echo.edges_heard
     } else {
-      expect polled.echo.verdict() == :good and polled.reply is :garbled | :overlapped(_)
+      expect polled.echo.verdict() == :good and polled.reply is :garbled | :out_of_step(_)
     }
   }
 }

@@ -33,7 +33,7 @@ fn describe_reply(poll: Poll) -> Text {
   match poll.reply {
     :good(answer) => describe_answer(poll.part, answer)
     :wrong_rate(answer) => "WRONG RATE, {describe_answer(poll.part, answer)}"
-    :overlapped(misfit) => "OUT OF STEP, {describe_misfit(misfit)}"
+    :out_of_step(misfit) => "OUT OF STEP, {describe_misfit(misfit)}"
     :garbled => "GARBLED, bad checksum or framing"
     :silence => "NO REPLY"
   }

@@ -11,7 +11,7 @@ pub proof fn fault_is_reported(polls: [Poll], last_part: Part) {
   claim gives_fault(polls, last_part)
     == any finding in diagnose(polls, last_part) { finding.is_fault() }
   claim gives_cut_or_wrong_bits(polls, last_part) == any finding in diagnose(polls, last_part) {
-    finding.cause is :cut_before(_) | :part(_, :garbled) and finding.is_fault()
+    finding.cause is :cut_before(_) | :part(_, :wrong_bits) and finding.is_fault()
   }
 
   findings = diagnose(polls, last_part)
@@ -142,7 +142,8 @@ proof fn cut_is_tallied(tally: Tally, polls: [Poll], last_part: Part) {
 proof fn wrong_bits_are_tallied(tally: Tally, polls: [Poll], last_part: Part) {
   require tally.is_of(polls) and has_good_echoes(polls)
   claim every part: Part {
-    tally.replies[Int(part)].shows_wrong_bits() == is_firm(:part(part, :garbled), polls, last_part)
+    tally.replies[Int(part)].shows_wrong_bits()
+      == is_firm(:part(part, :wrong_bits), polls, last_part)
   } by {
     replies_are_counted(tally.replies[Int(part)], part, polls)
   }
@@ -154,12 +155,12 @@ proof fn bad_replies_give_fault(own: BadReplies, part: Part, polls: [Poll], last
 
   replies_are_counted(own, part, polls)
   prove if own.wrong_rate >= 3 { is_firm(:part(part, :wrong_rate), polls, last_part) }
-  prove if own.overlapped > own.garbled and own.overlapped + own.garbled >= 3 {
+  prove if own.out_of_step > own.garbled and own.out_of_step + own.garbled >= 3 {
     is_firm(:part(part, :collision), polls, last_part)
   }
 
-  prove if own.overlapped <= own.garbled and own.garbled >= 3 {
-    is_firm(:part(part, :garbled), polls, last_part)
+  prove if own.out_of_step <= own.garbled and own.garbled >= 3 {
+    is_firm(:part(part, :wrong_bits), polls, last_part)
   }
 
   silence: Cause = if find_cut(polls, last_part) is some(first) and Int(part) >= Int(first) {
@@ -192,10 +193,10 @@ proof fn replies_are_counted(own: BadReplies, part: Part, polls: [Poll]) {
     polls.count(poll => counts_toward(poll, :part(part, fault), polls)) == match fault {
       :silent => own.silent
       :wrong_rate => own.wrong_rate
-      :collision => (if own.garbled >= 5 * own.overlapped { 0 } else { own.overlapped })
-        + if own.overlapped > own.garbled { own.garbled } else { 0 }
-      :garbled => (if own.overlapped > own.garbled { 0 } else { own.garbled })
-        + if own.garbled >= 5 * own.overlapped { own.overlapped } else { 0 }
+      :collision => (if own.garbled >= 5 * own.out_of_step { 0 } else { own.out_of_step })
+        + if own.out_of_step > own.garbled { own.garbled } else { 0 }
+      :wrong_bits => (if own.out_of_step > own.garbled { 0 } else { own.garbled })
+        + if own.garbled >= 5 * own.out_of_step { own.out_of_step } else { 0 }
     }
   } by {
     cases fault

@@ -21,7 +21,7 @@ test "with no clean run, the place is the battery's stretch" {
 
 test "only the echoes that failed are cited against a stretch" {
   chafed = Setup { seed: 4, short: :chafed(:ground), short_stretch: :light }
-  expect search_of(Setup { ..chafed, defects: [(:motor, :garbled)] }).place()
+  expect search_of(Setup { ..chafed, defects: [(:motor, :wrong_bits)] }).place()
     == Place { stretch: :light, failed_with: [2, 3, 4], good_without: [5, 6, 7, 8] }
 }
 

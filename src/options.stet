@@ -140,7 +140,7 @@ fn Options.defects(self) -> List<(Part, Defect)> {
   var defects = List<(Part, Defect)>()
   for part in @dead { defects.push((part, :dead)) }
   for part in @flaky { defects.push((part, :flaky)) }
-  for part in @garble { defects.push((part, :garbled)) }
+  for part in @garble { defects.push((part, :wrong_bits)) }
   for (part, percent) in @rate { defects.push((part, :rate(percent))) }
   for (part, percent) in @drift { defects.push((part, :drift(percent))) }
   defects

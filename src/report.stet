@@ -235,7 +235,7 @@ fn headline(cause: Cause) -> Text {
       "the bit rate of the {part.name} is outside {limits} bit/s."
     }
     :part(part, :collision) => "two parts answer together at the address of the {part.name}."
-    :part(part, :garbled) => "replies from the {part.name} keep time, but have wrong bits."
+    :part(part, :wrong_bits) => "replies from the {part.name} keep time, but have wrong bits."
     :withheld => "some replies were bad or missing, but the wire may be the cause."
   }
 }
@@ -262,7 +262,7 @@ table usual_advice(cause: Cause) -> Str {
   :part(_, :silent)       => "Check its plug and its power, then replace it."
   :part(_, :wrong_rate)   => "Its clock isn't holding its calibration. Replace it."
   :part(_, :collision)    => "Look for a spare or an add-on that was given the same address."
-  :part(_, :garbled)      => "Reload its firmware, or replace it."
+  :part(_, :wrong_bits)   => "Reload its firmware, or replace it."
   :withheld               => "No part is blamed. Mend the wire, then test again."
 }
 

@@ -38,7 +38,7 @@ test "each cause has its own advice" {
     (:part(:motor, :silent), "its plug and its power"),
     (:part(:motor, :wrong_rate), "calibration"),
     (:part(:motor, :collision), "the same address"),
-    (:part(:motor, :garbled), "firmware"),
+    (:part(:motor, :wrong_bits), "firmware"),
     (:withheld, "No part is blamed. Mend the wire"),
   )
   expect report_of([cause]).contains(words)
@@ -51,7 +51,7 @@ test "a part is only to be replaced for a fault of its own" (cause: Cause) {
 }
 
 test "the cable is to be mended before any part, and what isn't judged comes last" {
-  report = report_of([:withheld, :part(:battery, :garbled), :cut_before(:display)])
+  report = report_of([:withheld, :part(:battery, :wrong_bits), :cut_before(:display)])
   expect report.find_bytes("probably cut") is some(cable)
     and report.find_bytes("wrong bits") is some(part)
     and report.find_bytes("NOT JUDGED") is some(withheld)

@@ -3,7 +3,7 @@
 part of diagnosis
 
 // How many of one part's replies went wrong in each way.
-data BadReplies { silent: Int = 0, wrong_rate: Int = 0, overlapped: Int = 0, garbled: Int = 0 }
+data BadReplies { silent: Int = 0, wrong_rate: Int = 0, out_of_step: Int = 0, garbled: Int = 0 }
 
 // How many polls went wrong in each way that the diagnosis tells apart.
 pub type Tally {
@@ -26,7 +26,7 @@ pub spec fn Tally.is_of(self, polls: [Poll]) -> Bool {
 spec fn BadReplies.is_of(self, part: Part, polls: [Poll]) -> Bool {
   @silent == polls.count(poll => poll.part == part and poll.reply is :silence)
     and @wrong_rate == polls.count(poll => poll.part == part and poll.reply is :wrong_rate(_))
-    and @overlapped == polls.count(poll => poll.part == part and poll.reply is :overlapped(_))
+    and @out_of_step == polls.count(poll => poll.part == part and poll.reply is :out_of_step(_))
     and @garbled == polls.count(poll => poll.part == part and poll.reply is :garbled)
 }
 
@@ -47,7 +47,7 @@ pub fn Tally.plus(self, poll: Poll) -> Tally {
     :good(_) => {}
     :silence => own.silent += 1
     :wrong_rate(_) => own.wrong_rate += 1
-    :overlapped(_) => own.overlapped += 1
+    :out_of_step(_) => own.out_of_step += 1
     :garbled => own.garbled += 1
   }
 
@@ -69,12 +69,12 @@ pub fn Tally.shows_cut_or_wrong_bits(self, last_part: Part) -> Bool {
 }
 
 fn BadReplies.shows_wrong_bits(self) -> Bool {
-  @garbled >= @overlapped and @garbled >= min_firm_polls
+  @garbled >= @out_of_step and @garbled >= min_firm_polls
 }
 
 // It leaves out any replies out of step that count toward wrong bits. Those only join five or more
 // garbled ones, which make a fault already.
 fn BadReplies.largest_finding(self) -> Int {
-  spoiled = if @overlapped > @garbled { @overlapped + @garbled } else { @garbled }
+  spoiled = if @out_of_step > @garbled { @out_of_step + @garbled } else { @garbled }
   max(spoiled, max(@silent, @wrong_rate))
 }

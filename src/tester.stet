@@ -17,8 +17,8 @@ pub data Answer { message: Message, first_rate: Int, last_rate: Int }
 pub type Reply =
   | good(Answer)
   | wrong_rate(Answer)
-  | overlapped(Misfit)  // Its edges don't keep to any one clock.
-  | garbled             // Its edges keep time, but its bits are wrong.
+  | out_of_step(Misfit)  // Its edges don't keep to any one clock.
+  | garbled              // Its edges keep time, but its bits are wrong.
   | silence
 
 pub data Poll { part: Part, echo: Echo, reply: Reply }
@@ -254,7 +254,7 @@ spec fn is_read_as(sent: Transmission, reply: Reply) -> Bool {
   match reply {
     :good(answer) => is_exact(sent, answer) and not sent.is_beyond_tolerance()
     :wrong_rate(answer) => is_exact(sent, answer) and not sent.is_within_tolerance()
-    :overlapped(_) | :garbled | :silence => false
+    :out_of_step(_) | :garbled | :silence => false
   }
 }
 
@@ -317,7 +317,7 @@ fn reply_from(part: Part, received: Decoder?) -> Reply {
   decoder = received else return :silence
   if decoder.misfit is some(misfit) {
     // One sender makes an overlong pulse by getting a start or stop bit wrong.
-    return if misfit.is_overlong() { :garbled } else { :overlapped(misfit) }
+    return if misfit.is_overlong() { :garbled } else { :out_of_step(misfit) }
   }
 
   first_rate = decoder.sync_rate else return :garbled

@@ -174,14 +174,14 @@ test "a rate that starts right and drifts out is wrong" {
 }
 
 test "wrong bits that keep time aren't taken for a second sender" {
-  setup = Setup { defects: Part.all.map(part => (part, Defect.garbled)) }
+  setup = Setup { defects: Part.all.map(part => (part, Defect.wrong_bits)) }
   for each in run_of(setup, 300) { expect each.reply == :garbled }
 }
 
 test "two senders never pass for one, and their edges nearly always show it" {
   replies = display_replies(Setup { twins: [:display] }, 300)
-  expect replies.all(reply => reply is :overlapped(_) | :garbled)
-  expect replies.count(reply => reply is :overlapped(_)) > 270
+  expect replies.all(reply => reply is :out_of_step(_) | :garbled)
+  expect replies.count(reply => reply is :out_of_step(_)) > 270
 }
 
 test "a passing short can't silence a part without spoiling that poll's echo" (
@@ -233,7 +233,7 @@ fn has_fault(polls: [Poll], last_part: Part) -> Bool {
 
 fn has_cut_or_wrong_bits(polls: [Poll], last_part: Part) -> Bool {
   diagnosis.diagnose(polls, last_part)
-    .any(finding => finding.is_fault() and finding.cause is :cut_before(_) | :part(_, :garbled))
+    .any(finding => finding.is_fault() and finding.cause is :cut_before(_) | :part(_, :wrong_bits))
 }
 
 type Rise = Int where 1_000 <= it <= 1_000_000
@@ -327,7 +327,7 @@ test "a quick run goes on if the watch takes its fault away" {
 test "a quick run that waits on a cut or wrong bits is the plain run of 20 rounds" (seed: Int) {
   setup = each(
     Setup { seed, cut_before: :display, defects: [(:battery, :dead)] },
-    Setup { seed, defects: [(:motor, :garbled), (:pedals, :flaky), (:light, :dead)] },
+    Setup { seed, defects: [(:motor, :wrong_bits), (:pedals, :flaky), (:light, :dead)] },
   )
   expect run_of(setup, each(20, 21, 1_000), :light, is_quick: true) == run_of(setup, 20, :light)
 }

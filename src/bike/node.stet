@@ -10,7 +10,7 @@ pub type DriftPercent = Int where -20 <= it <= 20, "must be from -20 to 20"
 pub type Defect =
   | dead
   | flaky                // It misses about half of its polls.
-  | garbled              // One bit of each reply is wrong.
+  | wrong_bits           // One bit of each reply is wrong.
   | rate(RatePercent)    // It answers this much faster than it calibrated for.
   | drift(DriftPercent)  // It speeds up by this much in the course of each reply.
 
@@ -119,7 +119,7 @@ fn Node.take_sample(edit self, now: Int, position: Int, body: Body) {
 fn Node.plan_reply(edit self, now: Int) {
   if @defects.has(:dead) or (@defects.has(:flaky) and @rng.chance(0.5)) { return }
   var body = frame.encode_reply(@message)
-  if @defects.has(:garbled) { body ^= u64(1) << (1 + @rng.below(frame.reply_bits - 2)) }
+  if @defects.has(:wrong_bits) { body ^= u64(1) << (1 + @rng.below(frame.reply_bits - 2)) }
 
   @reply_drift = error_within(edit @rng, max_drift_in_reply)
   @state = :sending(0, body)
