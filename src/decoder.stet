@@ -14,23 +14,23 @@ import ./transmission { Transmission, frame_bits, next_change }
 const window_size = frame.sync_bits
 
 type Width = Int where 1 <= it <= timing.second
-type Run = Int where 1 <= it <= frame.longest_run
+type BitCount = Int where 1 <= it <= frame.max_pulse_bits
 type Position = Int where 0 <= it < frame.sync_bits + frame.reply_bits
 type Slot = Int where 0 <= it < window_size
 
-type Window { widths: [Width; window_size], runs: [Run; window_size], oldest: Slot = 0 }
+type Window { widths: [Width; window_size], bit_counts: [BitCount; window_size], oldest: Slot = 0 }
 
 fn Window.new(bit: Width) -> Window {
-  Window { widths: [bit; window_size], runs: [1; window_size] }
+  Window { widths: [bit; window_size], bit_counts: [1; window_size] }
 }
 
-fn Window.add(edit self, width: Width, run: Run) {
+fn Window.add(edit self, width: Width, bit_count: BitCount) {
   @widths[@oldest] = width
-  @runs[@oldest] = run
+  @bit_counts[@oldest] = bit_count
   @oldest = (@oldest + 1) % window_size
 }
 
-fn Window.rate(self) -> Int { @runs.sum() * timing.second / @widths.sum() }
+fn Window.rate(self) -> Int { @bit_counts.sum() * timing.second / @widths.sum() }
 
 // How far an edge may be from where it belongs, as a share of one bit, apart from the wander that
 // builds up over a pulse.
@@ -38,13 +38,14 @@ const max_jitter_percent = 10
 
 // How many bits a pulse holds, given that `bits` bits lately took `time`. It's none if no lone
 // sender would make such a pulse.
-fn bits_in(width: Width, time: Int, bits: Int) -> Run? {
-  require 1 <= time <= window_size * timing.second and 1 <= bits <= window_size * frame.longest_run
+fn bits_in(width: Width, time: Int, bits: Int) -> BitCount? {
+  require 1 <= time <= window_size * timing.second
+    and 1 <= bits <= window_size * frame.max_pulse_bits
 
-  run = try Run.of((2 * width * bits + time) / (2 * time))
-  error = (width * bits - run * time).abs()
-  allowed_percent = max_jitter_percent + run * timing.max_wander_percent
-  if 100 * error <= allowed_percent * time { run } else { none }
+  bit_count = try BitCount.of((2 * width * bits + time) / (2 * time))
+  error = (width * bits - bit_count * time).abs()
+  allowed_percent = max_jitter_percent + bit_count * timing.max_wander_percent
+  if 100 * error <= allowed_percent * time { bit_count } else { none }
 }
 
 // A pulse that can't be part of the frame, at `position` bits from its start. `rate` is the
@@ -54,7 +55,7 @@ pub data Misfit { position: Int, width: Int, rate: Int }
 // The pulse's length in bits.
 pub fn Misfit.bits(self) -> F64 { F64(@width) * F64(@rate) / F64(timing.second) }
 
-pub fn Misfit.is_overlong(self) -> Bool { @bits().round() > F64(frame.longest_run) }
+pub fn Misfit.is_overlong(self) -> Bool { @bits().round() > F64(frame.max_pulse_bits) }
 
 pub type Decoder {
   window: Window,
@@ -93,12 +94,12 @@ fn Decoder.accept(edit self, time: Int) -> Bool {
     return true
   }
 
-  run = bits_in(width, @window.widths.sum(), @window.runs.sum()) else return false
-  if @position < frame.sync_bits and run != 1 { return false }
-  next = Position.of(@position + run) else return false
+  bit_count = bits_in(width, @window.widths.sum(), @window.bit_counts.sum()) else return false
+  if @position < frame.sync_bits and bit_count != 1 { return false }
+  next = Position.of(@position + bit_count) else return false
 
   @position = next
-  @window.add(width, run)
+  @window.add(width, bit_count)
   if next == frame.sync_bits { @sync_rate = @rate() }
   if next > frame.sync_bits { @body ^= u64.max_value() <<% (next - frame.sync_bits) }
   true

@@ -41,7 +41,7 @@ test "a reply that wanders within the tolerance decodes exactly" (
   expect is_exact(decoded(pulses), message)
 }
 
-test "the longest runs survive the largest jump in rate, wherever it comes" {
+test "the longest pulses survive the largest jump in rate, wherever it comes" {
   message = each(zeros, ones)
   (before, after) = each((50_000, 52_500), (52_500, 50_000))
   for jump in 0..frame_bits {

@@ -25,14 +25,14 @@ pub proof fn stays_in_step(decoder: Decoder, sent: Transmission, edge: Int) {
   claim 1 <= width <= 1_000_000
   claim decoder.after_pulse(width).has_reached(sent, edge + 1)
 
-  spec run = sent.bit_of(edge + 1) - sent.bit_of(edge)
-  pulse_is_one_run(sent, edge)
+  spec bit_count = sent.bit_of(edge + 1) - sent.bit_of(edge)
+  edge_begins_one_pulse(sent, edge)
   sync_has_every_edge(sent, edge)
   sync_has_every_edge(sent, edge + 1)
   edges_keep_time(sent, edge, edge + 1)
   if edge > 0 {
     pulse_is_counted(decoder.window, sent, edge)
-    window_slides(decoder.window, sent, edge, width, run)
+    window_slides(decoder.window, sent, edge, width, bit_count)
   }
 
   spec next = decoder.after_pulse(width)
@@ -47,7 +47,7 @@ pub proof fn ends_with_message(decoder: Decoder, sent: Transmission, edge: Int) 
   claim decoder.sync_rate is some(rate) and sent.has_rate(rate)
   claim sent.has_rate(decoder.rate())
 
-  pulse_is_one_run(sent, edge)
+  edge_begins_one_pulse(sent, edge)
   sync_has_every_edge(sent, edge)
   frame.reply_reads_back(sent.message)
   rate_is_measured(decoder.window, sent, edge)
@@ -64,20 +64,26 @@ spec fn Window.holds(self, sent: Transmission, edge: Int) -> Bool {
 spec fn Window.holds_pulse(self, slot: Int, sent: Transmission, end: Int) -> Bool {
   0 <= slot < window_size
     and @widths[slot] == sent.time_of(end) - sent.time_of(end - 1)
-    and @runs[slot] == sent.bit_of(end) - sent.bit_of(end - 1)
+    and @bit_counts[slot] == sent.bit_of(end) - sent.bit_of(end - 1)
 }
 
-spec fn Window.after_pulse(self, width: Width, run: Run) -> Window {
+spec fn Window.after_pulse(self, width: Width, bit_count: BitCount) -> Window {
   var next = self
-  next.add(width, run)
+  next.add(width, bit_count)
   next
 }
 
-proof fn window_slides(window: Window, sent: Transmission, edge: Int, width: Width, run: Run) {
+proof fn window_slides(
+  window: Window,
+  sent: Transmission,
+  edge: Int,
+  width: Width,
+  bit_count: BitCount,
+) {
   require edge > 0 and window.holds(sent, edge)
   require width == sent.time_of(edge + 1) - sent.time_of(edge)
-  require run == sent.bit_of(edge + 1) - sent.bit_of(edge)
-  claim window.after_pulse(width, run).holds(sent, edge + 1)
+  require bit_count == sent.bit_of(edge + 1) - sent.bit_of(edge)
+  claim window.after_pulse(width, bit_count).holds(sent, edge + 1)
 }
 
 // Whether a count of bits can seem to take this long, from one edge to another.
@@ -105,10 +111,10 @@ proof fn edges_keep_time(sent: Transmission, first: Int, last: Int) {
 // The errors of the edges inside a full window cancel out, which leaves those at its ends.
 proof fn window_keeps_time(window: Window, sent: Transmission, edge: Int) {
   require edge >= window_size and sent.has_edge(edge) and window.holds(sent, edge)
-  claim can_take(sent, window.runs.sum(), window.widths.sum())
+  claim can_take(sent, window.bit_counts.sum(), window.widths.sum())
 
   prove window.widths.sum() == sent.time_of(edge) - sent.time_of(edge - window_size)
-  prove window.runs.sum() == sent.bit_of(edge) - sent.bit_of(edge - window_size)
+  prove window.bit_counts.sum() == sent.bit_of(edge) - sent.bit_of(edge - window_size)
 
   edges_keep_time(sent, edge - window_size, edge)
 }
@@ -125,10 +131,10 @@ proof fn rate_is_measured(window: Window, sent: Transmission, edge: Int) {
   claim sent.has_rate(window.rate())
 
   window_keeps_time(window, sent, edge)
-  errors_are_shared(sent, window.runs.sum(), window.widths.sum())
+  errors_are_shared(sent, window.bit_counts.sum(), window.widths.sum())
   spec error = sent.error_per_bit()
   rate_is_between(
-    window.runs.sum(),
+    window.bit_counts.sum(),
     window.widths.sum(),
     sent.shortest - error,
     sent.longest + error,
@@ -146,10 +152,11 @@ proof fn pulse_is_counted(window: Window, sent: Transmission, edge: Int) {
   require edge > 0 and sent.has_edge(edge) and sent.has_edge(edge + 1) and window.holds(sent, edge)
 
   spec width = sent.time_of(edge + 1) - sent.time_of(edge)
-  spec run = sent.bit_of(edge + 1) - sent.bit_of(edge)
-  claim 1 <= width <= 1_000_000 and bits_in(width, window.widths.sum(), window.runs.sum()) == run
+  spec bit_count = sent.bit_of(edge + 1) - sent.bit_of(edge)
+  claim 1 <= width <= 1_000_000
+    and bits_in(width, window.widths.sum(), window.bit_counts.sum()) == bit_count
 
-  pulse_is_one_run(sent, edge)
+  edge_begins_one_pulse(sent, edge)
   edges_keep_time(sent, edge, edge + 1)
   if edge < window_size {
     sync_has_every_edge(sent, edge + 1)
@@ -157,17 +164,18 @@ proof fn pulse_is_counted(window: Window, sent: Transmission, edge: Int) {
     sync_bit_is_counted(sent, width, window.widths.sum())
   } else {
     window_keeps_time(window, sent, edge)
-    run_is_counted(sent, width, run, window.widths.sum(), window.runs.sum())
+    bits_are_counted(sent, width, bit_count, window.widths.sum(), window.bit_counts.sum())
   }
 }
 
 proof fn sync_window_keeps_time(window: Window, sent: Transmission, edge: Int) {
   require 0 < edge < window_size and window.holds(sent, edge)
-  claim window.runs.sum() == 8
+  claim window.bit_counts.sum() == 8
   claim 8 * (sent.shortest - 500) <= window.widths.sum() <= 8 * (sent.longest + 500)
 
   prove every slot in 0..window_size {
-    window.runs[slot] == 1 and sent.shortest - 500 <= window.widths[slot] <= sent.longest + 500
+    window.bit_counts[slot] == 1
+      and sent.shortest - 500 <= window.widths[slot] <= sent.longest + 500
   } by {
     spec age = (window.oldest + 7 - slot) % 8
     spec end = max(edge - age, 1)
@@ -185,16 +193,22 @@ proof fn sync_bit_is_counted(sent: Transmission, width: Width, time: Int) {
 
 // Wander makes a pulse seem up to 5% too long or too short, and its edges' errors add less than a
 // twentieth of a bit. So even nine bits are off by less than half of one.
-proof fn run_is_counted(sent: Transmission, width: Width, run: Run, time: Int, bits: Int) {
-  require window_size <= bits <= window_size * frame.longest_run
-  require can_take(sent, run, width) and can_take(sent, bits, time)
-  claim bits_in(width, time, bits) == run
+proof fn bits_are_counted(
+  sent: Transmission,
+  width: Width,
+  bit_count: BitCount,
+  time: Int,
+  bits: Int,
+) {
+  require window_size <= bits <= window_size * frame.max_pulse_bits
+  require can_take(sent, bit_count, width) and can_take(sent, bits, time)
+  claim bits_in(width, time, bits) == bit_count
 
-  prove width * bits <= (run * sent.longest + 500) * bits
+  prove width * bits <= (bit_count * sent.longest + 500) * bits
   prove 100 * sent.longest * bits <= 105 * sent.shortest * bits
   prove sent.shortest * bits >= 25_000 * bits
-  prove 200 * (width * bits - run * time).abs() <= (10 * run + 9) * time
-  prove (2 * width * bits + time) / (2 * time) == run
+  prove 200 * (width * bits - bit_count * time).abs() <= (10 * bit_count + 9) * time
+  prove (2 * width * bits + time) / (2 * time) == bit_count
 }
 
 proof fn sync_has_every_edge(sent: Transmission, edge: Int) {
@@ -207,13 +221,13 @@ proof fn sync_has_every_edge(sent: Transmission, edge: Int) {
 }
 
 // The bits between two edges, or after the last, are one pulse.
-proof fn pulse_is_one_run(sent: Transmission, edge: Int) {
+proof fn edge_begins_one_pulse(sent: Transmission, edge: Int) {
   require edge >= 0 and sent.has_edge(edge)
 
   spec body = sent.body()
   spec start = sent.bit_of(edge)
   spec end = sent.bit_of(edge + 1)
-  claim start < end <= start + frame.longest_run
+  claim start < end <= start + frame.max_pulse_bits
   claim if sent.has_edge(edge + 1) {
     body_so_far(body, end) == flipped_from(body_so_far(body, start), end)
       and sent.is_rising(edge + 1) != sent.is_rising(edge)
@@ -222,15 +236,15 @@ proof fn pulse_is_one_run(sent: Transmission, edge: Int) {
   }
 
   reply_is_framed(sent.message)
-  run_reaches_change(body, start, start)
+  pulse_reaches_change(body, start, start)
 }
 
-proof fn run_reaches_change(body: Body, start: Int, bit: Int) {
-  require is_framed(body) and is_one_run(body, start, bit + 1)
+proof fn pulse_reaches_change(body: Body, start: Int, bit: Int) {
+  require is_framed(body) and is_one_pulse(body, start, bit + 1)
   decreases frame_bits - bit
 
   spec end = next_change(body, bit)
-  claim is_one_run(body, start, end)
+  claim is_one_pulse(body, start, end)
   claim if end < frame_bits {
     body_so_far(body, end) == flipped_from(body_so_far(body, bit), end)
       and frame.is_high(body, end) != frame.is_high(body, bit)
@@ -241,7 +255,7 @@ proof fn run_reaches_change(body: Body, start: Int, bit: Int) {
   if bit + 1 < frame_bits {
     next_bit(body, start, bit + 1)
     if frame.is_high(body, bit + 1) == frame.is_high(body, bit) {
-      run_reaches_change(body, start, bit + 1)
+      pulse_reaches_change(body, start, bit + 1)
     }
   }
 }
@@ -250,9 +264,9 @@ proof fn run_reaches_change(body: Body, start: Int, bit: Int) {
 spec fn is_framed(body: Body) -> Bool { (body & 0xf806_0180_6018_0601) == 0xf802_0080_2008_0200 }
 
 // Whether the bits from `start` up to `end` can be one pulse, which never leaves its character.
-spec fn is_one_run(body: Body, start: Int, end: Int) -> Bool {
+spec fn is_one_pulse(body: Body, start: Int, end: Int) -> Bool {
   0 <= start < end <= frame_bits
-    and end - start <= frame.longest_run
+    and end - start <= frame.max_pulse_bits
     and frame.is_high(body, start) == frame.is_high(body, end - 1)
     and if start < 8 { end == start + 1 } else { (start - 8) / 10 == (end - 9) / 10 }
 }
@@ -279,11 +293,11 @@ proof fn reply_is_framed(message: frame.Message) {
 }
 
 proof fn next_bit(body: Body, start: Int, position: Position) {
-  require is_framed(body) and is_one_run(body, start, position)
+  require is_framed(body) and is_one_pulse(body, start, position)
 
   spec before = body_so_far(body, position - 1)
   claim if frame.is_high(body, position) == frame.is_high(body, position - 1) {
-    is_one_run(body, start, position + 1) and body_so_far(body, position) == before
+    is_one_pulse(body, start, position + 1) and body_so_far(body, position) == before
   } else {
     body_so_far(body, position) == flipped_from(before, position)
   } by {

@@ -11,7 +11,7 @@ pub const request_bits = character_bits
 pub const reply_bits = 6 * character_bits
 
 // Start and stop bits differ, so the wire changes at least this often within a frame.
-pub const longest_run = 9
+pub const max_pulse_bits = 9
 
 // The levels that follow the sync pattern, with the first in bit 0. A 1 is high, and so is every
 // bit after the body's end, since an idle wire is high.
