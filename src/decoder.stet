@@ -5,7 +5,7 @@
 // pulses of one bit each, and from then on it slides along, following the sender's drift.
 must not panic
 
-part exactness
+part decoder_proof
 
 import ./frame { Body }
 import ./timing

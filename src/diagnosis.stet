@@ -1,7 +1,7 @@
 // Decides what's wrong with a bicycle, from its polls alone. Each poll that went wrong is put down
 // to one cause, and a finding is a cause together with its polls.
 
-part tally, firmness
+part tally, tally_proof
 
 import ./locate { Search }
 import ./parts { Part }

@@ -1,6 +1,6 @@
 // Polls the parts, and records what came back. It knows the bicycle only through the Wire.
 
-part reception, rounds
+part listener_proof, survey_proof
 
 import ./decoder { Decoder, Misfit }
 import ./diagnosis { Tally, gives_cut_or_wrong_bits, gives_fault }
