@@ -3,9 +3,10 @@
 
 part tally, tally_proof
 
+import ./echo { Echo }
 import ./locate { Search }
 import ./parts { Part }
-import ./tester { Poll }
+import ./tester { Poll, Reply }
 
 pub type WireFault = short_to_ground | short_to_supply | passing_short | slow_edges
 pub type PartFault = silent | wrong_rate | collision | wrong_bits
@@ -301,12 +302,16 @@ spec fn is_explained(poll: Poll, explained: Cause?, polls: [Poll], procedure: Pr
 // The cause of each of a run's polls, which is none for a poll that went well.
 fn explain_each(polls: [Poll], procedure: Procedure) -> List<Cause?> {
   claim result.size == polls.size
-  claim every index, poll in polls { is_explained(poll, result[index], polls, procedure) } by {
-    cause_is_right(Overview(polls, procedure), polls, procedure, index)
+  claim every index, poll in polls { is_explained(poll, result[index], polls, procedure) }
+
+  tally = tally_of(polls)
+  prove every index, poll in polls {
+    is_explained(poll, tally.explain(poll, procedure), polls, procedure)
+  } by {
+    cause_is_right(tally, polls, procedure, index)
   }
 
-  overview = Overview(polls, procedure)
-  polls.map(poll => overview.explain(poll))
+  polls.map(poll => tally.explain(poll, procedure))
 }
 
 // Makes one finding for each cause, in the order of their first polls.
@@ -347,99 +352,6 @@ spec fn is_gathered(findings: [Finding], causes: [Cause?], end: Int) -> Bool {
 spec fn has_distinct_causes(findings: [Finding]) -> Bool {
   every later in 0..findings.size {
     every earlier in 0..later { findings[earlier].cause != findings[later].cause }
-  }
-}
-
-// What only the whole run can show.
-type Overview {
-  has_failed_echo: Bool,
-  has_short: Bool,
-  is_always_low: Bool,
-  is_always_high: Bool,
-  cut_before: Part?,
-  overlapping: List<Part>,
-  garbling: List<Part>,
-}
-
-fn Overview.new(polls: [Poll], procedure: Procedure) -> Overview {
-  Overview {
-    has_failed_echo: tester.has_failed_echo(polls),
-    has_short: polls.any(poll => poll.echo.verdict() is :stuck_low | :stuck_high | :erratic),
-    is_always_low: polls.all(poll => poll.echo.verdict() is :stuck_low),
-    is_always_high: polls.all(poll => poll.echo.verdict() is :stuck_high),
-    cut_before: if procedure is :single_run(last_part) { find_cut(polls, last_part) } else { none },
-    overlapping: Part.all.filter(part => is_mostly_overlapped(part, polls)),
-    garbling: Part.all.filter(part => is_nearly_always_garbled(part, polls)),
-  }
-}
-
-// Two senders are seldom in step, so one stray edge doesn't explain a run of garbled replies.
-fn is_mostly_overlapped(part: Part, polls: [Poll]) -> Bool {
-  out_of_step = polls.count(poll => poll.part == part and poll.reply is :out_of_step(_))
-  out_of_step > polls.count(poll => poll.part == part and poll.reply is :garbled)
-}
-
-// A lone sender with wrong bits and a sliding clock is out of step now and then. It's taken to be
-// alone if it has at least this many garbled replies for each of those.
-const lone_sender_ratio = 5
-
-fn is_nearly_always_garbled(part: Part, polls: [Poll]) -> Bool {
-  out_of_step = polls.count(poll => poll.part == part and poll.reply is :out_of_step(_))
-  polls.count(poll => poll.part == part and poll.reply is :garbled)
-    >= lone_sender_ratio * out_of_step
-}
-
-// If the last two or more parts on the cable never answer, one cut is likelier than several deaths.
-fn find_cut(polls: [Poll], last_part: Part) -> Part? {
-  claim (result is not none)
-    == (last_part is not :battery and is_silent_from(Int(last_part) - 1, polls))
-  claim if result is some(first) { is_cut_before(first, polls, last_part) }
-
-  var reached = 0
-  for index, poll in polls {
-    invariant 0 <= reached <= 5 and is_silent_from(reached, polls[..index])
-
-    if poll.reply is not :silence { reached = max(reached, Int(poll.part) + 1) }
-  }
-
-  if reached < Int(last_part) { Part.all[reached] } else { none }
-}
-
-// Returns none for a poll that went well.
-fn Overview.explain(self, poll: Poll) -> Cause? {
-  match poll.echo.verdict() {
-    :stuck_low if @is_always_low => :wire(:short_to_ground)
-    :stuck_high if @is_always_high => :wire(:short_to_supply)
-    :stuck_low | :stuck_high | :erratic => :wire(:passing_short)
-    // On a wire that's near the limit, a short can nudge a rise past it.
-    :slow if @has_short and poll.echo.has_prompt_rise() => :wire(:passing_short)
-    :slow => :wire(:slow_edges)
-    :good => @explain_reply(poll)
-  }
-}
-
-fn Overview.explain_reply(self, poll: Poll) -> Cause? {
-  fault: PartFault = match poll.reply {
-    :good(_) => return none
-    :silence => :silent
-    :wrong_rate(_) => :wrong_rate
-    :out_of_step(_) => if @garbling.has(poll.part) { :wrong_bits } else { :collision }
-    // Two senders that happen to be in step spoil the bits and leave the timing clean.
-    :garbled => if @overlapping.has(poll.part) { :collision } else { :wrong_bits }
-  }
-
-  if @has_failed_echo { return :withheld }
-  if fault is :silent and @cut_before is some(first) and Int(poll.part) >= Int(first) {
-    return :cut_before(first)
-  }
-
-  :part(poll.part, fault)
-}
-
-proof fn cause_is_right(overview: Overview, polls: [Poll], procedure: Procedure, index: Int) {
-  require 0 <= index < polls.size and overview == Overview(polls, procedure)
-  claim if overview.explain(polls[index]) is some(cause) {
-    fits_run(cause, polls, procedure) and counts_toward(polls[index], cause, polls)
   }
 }
 

@@ -224,19 +224,18 @@ table ReplyKind | reply: Reply {
 }
 
 fn expect_tally_agrees(polls: [Poll], last_part: Part) {
-  var tally = Tally()
-  for poll in polls { tally = tally.plus(poll) }
+  tally = tally_of(polls)
   faults = diagnose(polls, last_part).filter(finding => finding.is_fault())
-  expect tally.shows_fault() == not faults.is_empty()
+  expect tally.shows_fault(last_part) == not faults.is_empty()
   expect tally.shows_cut_or_wrong_bits(last_part)
     == faults.any(fault => fault.cause is :cut_before(_) | :part(_, :wrong_bits))
 }
 
-type ThreeOrMoreRounds = List<[ReplyKind; 5]> where 3 <= it.size <= 7
+type RoundsOfReplies = List<[ReplyKind; 5]> where 1 <= it.size <= 7
 type FailedEchoes = List<(u8, EchoKind)> where it.size <= 6
 
 test "a tally shows a fault just when the diagnosis has one" (
-  rounds: ThreeOrMoreRounds,
+  rounds: RoundsOfReplies,
   failed_echoes: FailedEchoes,
   last_part: Part,
 ) {
@@ -254,8 +253,12 @@ test "a tally shows a fault just when the diagnosis has one" (
   }
 }
 
-test "a tally agrees about a cut by the third round" (cut_before: Part, last_part: Part) {
-  expect_tally_agrees(run_of(Setup { cut_before }, 3, last_part), last_part)
+test "a tally agrees about a cut after any round" (
+  cut_before: Part,
+  last_part: Part,
+  rounds: FewRounds,
+) {
+  expect_tally_agrees(run_of(Setup { cut_before }, rounds, last_part), last_part)
 }
 
 type Count = Int where 0 <= it <= 40

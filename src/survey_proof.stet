@@ -10,10 +10,3 @@ proof fn round_is_added(earlier: [Poll], polls: [Poll], last_part: Part, round: 
     was_unsettled(polls, last_part, round + 1)
   }
 }
-
-proof fn last_part_is_polled(polls: [Poll], last_part: Part) {
-  require every index, polled in polls { Int(polled.part) == index % (Int(last_part) + 1) }
-  claim polls.count(polled => polled.part == last_part) == polls.size / (Int(last_part) + 1)
-
-  if polls.size > 0 { last_part_is_polled(polls[..polls.size - 1], last_part) }
-}

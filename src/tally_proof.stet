@@ -1,9 +1,61 @@
-// The proof that a Tally shows a fault just when the diagnosis of its polls has one.
+// The proof that a Tally gives each poll its right cause, and shows a fault just when the diagnosis
+// of its polls has one.
 part of diagnosis
 
 pub proof fn tally_keeps_up(tally: Tally, polls: [Poll], poll: Poll) {
   require tally.is_of(polls)
   claim tally.plus(poll).is_of(polls + [poll])
+
+  echoes_keep_up(tally.echoes, polls, poll)
+  prove every part: Part {
+    tally.plus(poll).replies[Int(part)].is_of(part, polls + [poll])
+  } by {
+    replies_keep_up(tally.replies[Int(part)], part, polls, poll)
+  }
+}
+
+proof fn echoes_keep_up(echoes: Echoes, polls: [Poll], poll: Poll) {
+  require echoes.is_of(polls)
+  claim echoes.plus(poll.echo).is_of(polls + [poll])
+}
+
+proof fn replies_keep_up(own: BadReplies, part: Part, polls: [Poll], poll: Poll) {
+  require own.is_of(part, polls)
+  claim (if poll.part == part { own.plus(poll.reply) } else { own }).is_of(part, polls + [poll])
+}
+
+proof fn cause_is_right(tally: Tally, polls: [Poll], procedure: Procedure, index: Int) {
+  require 0 <= index < polls.size and tally.is_of(polls)
+  claim is_explained(polls[index], tally.explain(polls[index], procedure), polls, procedure) by {
+    cases polls[index].echo.verdict()
+  }
+
+  echoes_are_summed_up(tally.echoes, polls)
+  prove tally.replies[Int(polls[index].part)].is_of(polls[index].part, polls)
+  if procedure is :single_run(last_part) { cut_is_found(tally, polls, last_part) }
+}
+
+proof fn echoes_are_summed_up(echoes: Echoes, polls: [Poll]) {
+  require echoes.is_of(polls)
+  claim echoes.has_failed() == not has_good_echoes(polls)
+  claim (echoes.shorted() > 0) == has_short(polls)
+  claim (echoes.stuck_low == echoes.total) == never_moved(polls, false)
+  claim (echoes.stuck_high == echoes.total) == never_moved(polls, true)
+}
+
+proof fn cut_is_found(tally: Tally, polls: [Poll], last_part: Part) {
+  require tally.is_of(polls)
+  claim (tally.cut_before(last_part) is not none)
+    == (last_part is not :battery and is_silent_from(Int(last_part) - 1, polls))
+  claim every first: Part {
+    (tally.cut_before(last_part) == first) == is_cut_before(first, polls, last_part)
+  }
+
+  prove every position in 0..5 {
+    (tally.silent_from <= position) == is_silent_from(position, polls)
+  } by {
+    prove Int(Part.all[position]) == position
+  }
 }
 
 // So the faults that a run stops or goes on by are the FAULTs among its findings.
@@ -53,10 +105,11 @@ proof fn citations_are_counted(cited: [Int], cause: Cause, polls: [Poll], end: I
 }
 
 pub proof fn tally_is_right(tally: Tally, polls: [Poll], last_part: Part) {
-  require tally.is_of(polls) and polls.count(poll => poll.part == last_part) >= 3
-  claim tally.shows_fault() == gives_fault(polls, last_part)
+  require tally.is_of(polls)
+  claim tally.shows_fault(last_part) == gives_fault(polls, last_part)
   claim tally.shows_cut_or_wrong_bits(last_part) == gives_cut_or_wrong_bits(polls, last_part)
 
+  echoes_are_summed_up(tally.echoes, polls)
   if has_good_echoes(polls) {
     replies_are_tallied(tally, polls, last_part)
     cut_is_tallied(tally, polls, last_part)
@@ -67,138 +120,110 @@ pub proof fn tally_is_right(tally: Tally, polls: [Poll], last_part: Part) {
 }
 
 proof fn echoes_are_tallied(tally: Tally, polls: [Poll], last_part: Part) {
-  require tally.is_of(polls) and not has_good_echoes(polls)
-  claim tally.shows_fault() == gives_fault(polls, last_part)
+  require tally.echoes.is_of(polls) and not has_good_echoes(polls)
+  claim tally.shows_fault(last_part) == gives_fault(polls, last_part)
 
-  echoes_are_counted(tally, polls)
-  prove has_short(polls) == (tally.shorted > 0)
-  prove tally.shorted + tally.borderline + tally.slow > 0
-  prove is_firm(:wire(:slow_edges), polls, last_part)
-    == (tally.slow + (if has_short(polls) { 0 } else { tally.borderline }) >= 3)
-  prove (is_firm(:wire(:short_to_ground), polls, last_part)
-      or is_firm(:wire(:short_to_supply), polls, last_part)
-      or is_firm(:wire(:passing_short), polls, last_part))
-    == (has_short(polls) and tally.shorted + tally.borderline >= 3)
+  echoes_are_summed_up(tally.echoes, polls)
+  prove every fault: WireFault {
+    is_firm(:wire(fault), polls, last_part) == (tally.echoes.count_toward(fault) >= 3)
+  } by {
+    echoes_are_counted(tally.echoes, fault, polls)
+  }
 }
 
-proof fn echoes_are_counted(tally: Tally, polls: [Poll]) {
-  require tally.is_of(polls)
-  claim polls.count(poll => counts_toward(poll, :wire(:slow_edges), polls))
-      == tally.slow + if has_short(polls) { 0 } else { tally.borderline } by {
+proof fn echoes_are_counted(echoes: Echoes, fault: WireFault, polls: [Poll]) {
+  require echoes.is_of(polls)
+  claim echoes.count_toward(fault)
+      == if fits_run(:wire(fault), polls, :search) {
+        polls.count(poll => counts_toward(poll, :wire(fault), polls))
+      } else {
+        0
+      } by {
+    cases fault
     cases has_short(polls)
   }
 
-  claim polls.count(poll => counts_toward(poll, :wire(:passing_short), polls))
-      == tally.shorted + if has_short(polls) { tally.borderline } else { 0 } by {
-    cases has_short(polls)
-  }
-
-  claim if never_moved(polls, false) {
-    polls.count(poll => counts_toward(poll, :wire(:short_to_ground), polls)) == tally.shorted
-      and tally.borderline == 0
-  }
-
-  claim if never_moved(polls, true) {
-    polls.count(poll => counts_toward(poll, :wire(:short_to_supply), polls)) == tally.shorted
-      and tally.borderline == 0
-  }
+  echoes_are_summed_up(echoes, polls)
 }
 
 proof fn replies_are_tallied(tally: Tally, polls: [Poll], last_part: Part) {
   require tally.is_of(polls) and has_good_echoes(polls)
-  require polls.count(poll => poll.part == last_part) >= 3
-  claim tally.shows_fault() == gives_fault(polls, last_part)
+  claim tally.shows_fault(last_part) == gives_fault(polls, last_part)
 
-  prove tally.shorted == 0 and tally.borderline == 0 and tally.slow == 0
-  prove every part: Part {
-    if tally.replies[Int(part)].largest_finding() >= 3 { gives_fault(polls, last_part) }
+  echoes_are_summed_up(tally.echoes, polls)
+  cut_is_tallied(tally, polls, last_part)
+  prove every part: Part, fault: PartFault {
+    count = tally.replies[Int(part)].count_toward(fault)
+    (if count >= 3 { gives_fault(polls, last_part) })
+      and if is_firm(:part(part, fault), polls, last_part) { count >= 3 }
   } by {
-    bad_replies_give_fault(tally.replies[Int(part)], part, polls, last_part)
-  }
-
-  prove every cause: Cause {
-    if is_firm(cause, polls, last_part) { tally.shows_fault() }
-  } by {
-    part = if cause is :part(blamed, _) { blamed } else { last_part }
-    fault_has_bad_replies(tally.replies[Int(part)], part, cause, polls, last_part)
+    replies_are_counted(tally.replies[Int(part)], part, fault, polls)
+    bad_replies_give_fault(tally, part, fault, polls, last_part)
   }
 }
 
 proof fn cut_is_tallied(tally: Tally, polls: [Poll], last_part: Part) {
   require tally.is_of(polls) and has_good_echoes(polls)
-  require polls.count(poll => poll.part == last_part) >= 3
-  claim (tally.reached < Int(last_part))
+  claim tally.shows_cut(last_part)
     == any first: Part { is_firm(:cut_before(first), polls, last_part) }
 
-  prove every first: Part {
-    if tally.reached == Int(first) and Int(first) < Int(last_part) {
-      is_firm(:cut_before(first), polls, last_part)
-    }
+  cut_is_found(tally, polls, last_part)
+  if tally.cut_before(last_part) is some(first) {
+    silences_are_counted(tally, polls, Int(first))
+    prove tally.shows_cut(last_part) == is_firm(:cut_before(first), polls, last_part)
   }
+}
 
-  prove if tally.reached < Int(last_part) { Int(Part.all[tally.reached]) == tally.reached }
+proof fn silences_are_counted(tally: Tally, polls: [Poll], position: Int) {
+  require tally.is_of(polls) and 0 <= position <= 5
+  claim tally.replies[position..].sum(own => own.silent)
+    == polls.count(poll => Int(poll.part) >= position and poll.reply is :silence)
+  decreases 5 - position
+
+  if position < 5 {
+    prove tally.replies[position].is_of(Part.all[position], polls)
+    silences_are_counted(tally, polls, position + 1)
+  }
 }
 
 proof fn wrong_bits_are_tallied(tally: Tally, polls: [Poll], last_part: Part) {
   require tally.is_of(polls) and has_good_echoes(polls)
   claim every part: Part {
-    tally.replies[Int(part)].shows_wrong_bits()
+    (tally.replies[Int(part)].count_toward(:wrong_bits) >= 3)
       == is_firm(:part(part, :wrong_bits), polls, last_part)
   } by {
-    replies_are_counted(tally.replies[Int(part)], part, polls)
+    replies_are_counted(tally.replies[Int(part)], part, :wrong_bits, polls)
   }
 }
 
-proof fn bad_replies_give_fault(own: BadReplies, part: Part, polls: [Poll], last_part: Part) {
-  require own.is_of(part, polls) and has_good_echoes(polls)
-  claim if own.largest_finding() >= 3 { gives_fault(polls, last_part) }
-
-  replies_are_counted(own, part, polls)
-  prove if own.wrong_rate >= 3 { is_firm(:part(part, :wrong_rate), polls, last_part) }
-  prove if own.out_of_step > own.garbled and own.out_of_step + own.garbled >= 3 {
-    is_firm(:part(part, :collision), polls, last_part)
-  }
-
-  prove if own.out_of_step <= own.garbled and own.garbled >= 3 {
-    is_firm(:part(part, :wrong_bits), polls, last_part)
-  }
-
-  silence: Cause = if find_cut(polls, last_part) is some(first) and Int(part) >= Int(first) {
-    :cut_before(first)
-  } else {
-    :part(part, :silent)
-  }
-
-  prove if own.silent >= 3 { is_firm(silence, polls, last_part) }
-}
-
-proof fn fault_has_bad_replies(
-  own: BadReplies,
+proof fn bad_replies_give_fault(
+  tally: Tally,
   part: Part,
-  cause: Cause,
+  fault: PartFault,
   polls: [Poll],
   last_part: Part,
 ) {
-  require own.is_of(part, polls) and has_good_echoes(polls)
-  require polls.count(poll => poll.part == last_part) >= 3
-  require part == if cause is :part(blamed, _) { blamed } else { last_part }
-  claim if is_firm(cause, polls, last_part) { own.largest_finding() >= 3 }
+  require tally.is_of(polls) and has_good_echoes(polls)
 
-  replies_are_counted(own, part, polls)
+  spec count = polls.count(poll => counts_toward(poll, :part(part, fault), polls))
+  claim if count >= 3 { gives_fault(polls, last_part) }
+
+  cut_is_found(tally, polls, last_part)
+  cause: Cause = if fault is :silent
+      and tally.cut_before(last_part) is some(first)
+      and Int(part) >= Int(first) {
+    :cut_before(first)
+  } else {
+    :part(part, fault)
+  }
+
+  prove if count >= 3 { is_firm(cause, polls, last_part) } by { cases fault }
 }
 
-proof fn replies_are_counted(own: BadReplies, part: Part, polls: [Poll]) {
+proof fn replies_are_counted(own: BadReplies, part: Part, fault: PartFault, polls: [Poll]) {
   require own.is_of(part, polls) and has_good_echoes(polls)
-  claim every fault: PartFault {
-    polls.count(poll => counts_toward(poll, :part(part, fault), polls)) == match fault {
-      :silent => own.silent
-      :wrong_rate => own.wrong_rate
-      :collision => (if own.garbled >= 5 * own.out_of_step { 0 } else { own.out_of_step })
-        + if own.out_of_step > own.garbled { own.garbled } else { 0 }
-      :wrong_bits => (if own.out_of_step > own.garbled { 0 } else { own.garbled })
-        + if own.garbled >= 5 * own.out_of_step { own.out_of_step } else { 0 }
-    }
-  } by {
+  claim own.count_toward(fault)
+      == polls.count(poll => counts_toward(poll, :part(part, fault), polls)) by {
     cases fault
   }
 }

@@ -39,7 +39,7 @@ const min_lookalike_rounds = 20
 // Whether a quick run has seen enough to stop, once it has made `rounds_made` whole rounds.
 fn is_settled(tally: Tally, rounds_made: Int, last_part: Part) -> Bool {
   rounds_made >= min_quick_rounds
-    and tally.shows_fault()
+    and tally.shows_fault(last_part)
     and (rounds_made >= min_lookalike_rounds or not tally.shows_cut_or_wrong_bits(last_part))
 }
 
@@ -114,7 +114,6 @@ pub fn survey(rounds: Int, last_part: Part = :light, is_quick: Bool = false) -> 
     // If the long probe failed, there may no longer be a fault, and then the run goes on.
     stops = is_quick and is_settled(tally, round + 1, last_part)
     prove if is_quick and round >= 2 { stops == not must_go_on(polls, last_part, round + 1) } by {
-      last_part_is_polled(polls, last_part)
       diagnosis.tally_is_right(tally, polls, last_part)
     }
 
