@@ -4,9 +4,10 @@
 part tally, tally_proof
 
 import ./echo { Echo }
+import ./listener { Reply }
 import ./locate { Search }
 import ./parts { Part }
-import ./tester { Poll, Reply }
+import ./tester { Poll }
 
 pub type WireFault = short_to_ground | short_to_supply | passing_short | slow_edges
 pub type PartFault = silent | wrong_rate | collision | wrong_bits

@@ -2,9 +2,8 @@ import ./bike/bike { Bike, Setup }
 import ./bike/cable { Rail, Short }
 import ./bike/node { Defect }
 import ./decoder { Misfit }
-import ./echo { Echo }
 import ./fixtures { FewRounds, SoundRise, run_of, search_of, sound_echo }
-import ./tester { Answer, Reply }
+import ./listener { Answer }
 import ./wire { Wire }
 
 fn causes_of(setup: Setup, rounds: Int = 8, last_part: Part = :light) -> List<Cause> {

@@ -1,8 +1,9 @@
 // Puts what the tester measured in a poll into words.
 import ./decoder { Misfit }
 import ./echo { Echo }
+import ./listener { Answer }
 import ./parts { Part }
-import ./tester { Answer, Poll }
+import ./tester { Poll }
 import ./timing
 
 // People count polls from 1.

@@ -1,5 +1,5 @@
 // The proof that a Listener waits for each edge of a Transmission, and hands it to the decoder.
-part of tester
+part of listener
 
 // Whether the listener is in step, having heard this many edges.
 spec fn Listener.has_heard(self, sent: Transmission, edges: Int) -> Bool {

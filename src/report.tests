@@ -1,7 +1,7 @@
 import ./fixtures { sound_echo }
 import ./frame { Message }
+import ./listener { Answer, Reply }
 import ./reader { indexes_in }
-import ./tester { Answer, Reply }
 
 expect citation([3]) == "#4"
 expect citation([0, 1, 2, 3, 4, 5, 6, 7]) == "#1, #2, #3, #4, #5, #6, #7, #8"
