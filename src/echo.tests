@@ -1,6 +1,7 @@
 import ./bike/bike { Bike, Setup }
 import ./bike/cable { Rail }
 import ./parts { Part }
+import ./survey
 import ./tester { Poll }
 
 fn echo_of(setup: Setup) -> Echo {
@@ -122,10 +123,10 @@ test "a blip at any moment of a poll spoils its echo, or else is heard as a bad 
 
 test "a run ends by watching the wire for 50 ms low, and then for 50 ms high" {
   rounds = each(1, 2)
-  (clean, released_at) = with Wire = Loopback(none) { (tester.survey(rounds), Wire.last_sent_at) }
+  (clean, released_at) = with Wire = Loopback(none) { (survey.make_run(rounds), Wire.last_sent_at) }
   expect clean.all(polled => polled.echo.verdict() is :good)
   for offset in -49_900..=49_900 by 200 {
-    polls = with Wire = Loopback(:blip(released_at + 1_000 * offset)) { tester.survey(rounds) }
+    polls = with Wire = Loopback(:blip(released_at + 1_000 * offset)) { survey.make_run(rounds) }
     expect polls.find_where(polled => polled.echo.verdict() is :erratic) == polls.size - 1
   }
 }

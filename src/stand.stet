@@ -2,6 +2,7 @@
 // to this module, so whoever asks for a run can go only by its polls.
 import ./bike/bike { Bike, Setup }
 import ./parts { Part }
+import ./survey
 import ./tester { Poll }
 import ./wire { Wire }
 
@@ -14,12 +15,12 @@ pub fn Stand.new(take setup: Setup, rounds: Int, is_quick: Bool = false) -> Stan
 // Unplugs everything beyond `last_part`, and polls the rest. Each run starts with a new Bike, so
 // that it's the same whichever runs came before it.
 pub fn Stand.run(self, last_part: Part) -> List<Poll> {
-  claim tester.survey.calls.size == 1
-  claim every tester.survey(rounds, last, is_quick) returned polls {
+  claim survey.make_run.calls.size == 1
+  claim every survey.make_run(rounds, last, is_quick) returned polls {
     rounds == @rounds and last == last_part and is_quick == @is_quick and polls == result
   }
 
   claim every poll in result { Int(poll.part) <= Int(last_part) }
 
-  with Wire = Bike(@setup, last_part) { tester.survey(@rounds, last_part, @is_quick) }
+  with Wire = Bike(@setup, last_part) { survey.make_run(@rounds, last_part, @is_quick) }
 }

@@ -1,5 +1,5 @@
-// The facts about whole rounds that the proof of `survey` needs.
-part of tester
+// The facts about whole rounds that the proof of `make_run` needs.
+part of survey
 
 proof fn round_is_added(earlier: [Poll], polls: [Poll], last_part: Part, round: Int) {
   require round >= 0 and earlier.size == round * (Int(last_part) + 1)

@@ -5,16 +5,16 @@ part of diagnosis
 
 // How many echoes there were, and how many of them failed in each way.
 data Echoes {
-  total: Int = 0,
-  stuck_low: Int = 0,
-  stuck_high: Int = 0,
-  erratic: Int = 0,
-  borderline: Int = 0,  // The echo was slow, but not on every rise.
-  slow: Int = 0,
+  total: Size = 0,
+  stuck_low: Size = 0,
+  stuck_high: Size = 0,
+  erratic: Size = 0,
+  borderline: Size = 0,  // The echo was slow, but not on every rise.
+  slow: Size = 0,
 }
 
 // How many of one part's replies went wrong in each way.
-data BadReplies { silent: Int = 0, wrong_rate: Int = 0, out_of_step: Int = 0, garbled: Int = 0 }
+data BadReplies { silent: Size = 0, wrong_rate: Size = 0, out_of_step: Size = 0, garbled: Size = 0 }
 
 pub type Tally {
   echoes: Echoes = Echoes {},
