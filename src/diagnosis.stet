@@ -165,7 +165,7 @@ spec fn is_firm(cause: Cause, polls: [Poll], last_part: Part) -> Bool {
 
 // Findings come in the order of their first polls. A healthy bicycle has none. `last_part` is the
 // farthest part that was plugged in.
-pub fn diagnose(polls: [Poll], last_part: Part = :light) -> List<Finding> {
+pub fn diagnose(polls: [Poll], last_part: Part) -> List<Finding> {
   // No part is blamed, for silence or anything else, if any echo failed.
   claim every finding in result {
     if finding.cause is :part(_, _) {

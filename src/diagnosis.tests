@@ -13,7 +13,7 @@ fn causes_of(setup: Setup, rounds: Int = 8, last_part: Part = :light) -> List<Ca
 test "a sound bicycle has no findings" (seed: Int) { expect causes_of(Setup { seed }) == [] }
 
 test "a dead display is blamed, by its own polls" {
-  expect diagnose(run_of(Setup { defects: [(:display, :dead)] }, 3))
+  expect diagnose(run_of(Setup { defects: [(:display, :dead)] }, 3), :light)
     == [Finding { cause: :part(:display, :silent), cited: [3, 8, 13] }]
 }
 
@@ -122,7 +122,9 @@ test "on a sound wire, the findings are just the faults that were planted" (
 }
 
 fn faults_in(polls: [Poll]) -> Set<Cause> {
-  Set.of(diagnose(polls).filter(finding => finding.is_fault()).map(finding => finding.cause))
+  Set.of(
+    diagnose(polls, :light).filter(finding => finding.is_fault()).map(finding => finding.cause)
+  )
 }
 
 // Each of these can pass for another, or for a cut, in a few rounds.
@@ -166,20 +168,20 @@ test "a short that nudges one rise past the limit isn't taken for slow edges" {
 test "with no short, a wire that's barely past the limit is slow" {
   polls = run_of(Setup { rise: 10_100 }, 8)
   expect polls.any(poll => poll.echo.has_prompt_rise())
-  expect diagnose(polls).map(finding => finding.cause) == [:wire(:slow_edges)]
+  expect diagnose(polls, :light).map(finding => finding.cause) == [:wire(:slow_edges)]
 }
 
 test "garbled replies count toward a collision only if more replies were out of step" {
-  clean = with Wire = Bike(Setup {}) { tester.poll(:light) }
+  clean = with Wire = Bike(Setup {}, :light) { tester.poll(:light) }
   garbled = Poll { ..clean, reply: :garbled }
   out_of_step = Poll {
     ..clean,
     reply: :out_of_step(Misfit { position: 1, width: 900, rate: 20_000 }),
   }
 
-  expect diagnose([out_of_step, garbled, out_of_step])
+  expect diagnose([out_of_step, garbled, out_of_step], :light)
     == [Finding { cause: :part(:light, :collision), cited: [0, 1, 2] }]
-  expect diagnose([garbled, out_of_step, garbled]) == [
+  expect diagnose([garbled, out_of_step, garbled], :light) == [
     Finding { cause: :part(:light, :wrong_bits), cited: [0, 2] },
     Finding { cause: :part(:light, :collision), cited: [1] },
   ]
@@ -286,5 +288,5 @@ test "a part's spoiled replies are shared out by its own counts" (
     if collision > 0 { expected[:part(part, :collision)] = collision }
   }
 
-  expect Map.of(diagnose(polls), finding => (finding.cause, finding.cited.size)) == expected
+  expect Map.of(diagnose(polls, :light), finding => (finding.cause, finding.cited.size)) == expected
 }

@@ -5,7 +5,7 @@ import ./survey
 import ./tester { Poll }
 
 fn echo_of(setup: Setup) -> Echo {
-  with Wire = Bike(setup) {
+  with Wire = Bike(setup, :light) {
     var echo = Echo()
     echo.send_probe(30)
     for _ in 0..4 { echo.send_pulse(1, 1) }
@@ -123,10 +123,16 @@ test "a blip at any moment of a poll spoils its echo, or else is heard as a bad 
 
 test "a run ends by watching the wire for 50 ms low, and then for 50 ms high" {
   rounds = each(1, 2)
-  (clean, released_at) = with Wire = Loopback(none) { (survey.make_run(rounds), Wire.last_sent_at) }
+  (clean, released_at) = with Wire = Loopback(none) {
+    (survey.make_run(rounds, :light, is_quick: false), Wire.last_sent_at)
+  }
+
   expect clean.all(polled => polled.echo.verdict() is :good)
   for offset in -49_900..=49_900 by 200 {
-    polls = with Wire = Loopback(:blip(released_at + 1_000 * offset)) { survey.make_run(rounds) }
+    polls = with Wire = Loopback(:blip(released_at + 1_000 * offset)) {
+      survey.make_run(rounds, :light, is_quick: false)
+    }
+
     expect polls.find_where(polled => polled.echo.verdict() is :erratic) == polls.size - 1
   }
 }

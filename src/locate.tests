@@ -51,7 +51,7 @@ test "the place is that of the nearest fault that was planted to spoil the echo"
     defects,
   }
 
-  bicycle = Stand(setup, rounds)
+  bicycle = Stand(setup, rounds, is_quick: false)
   polls = bicycle.run(last_part)
   expect has_failed_echo(polls) == not faulty.is_empty()
 

@@ -9,6 +9,9 @@ pub table Part | address: Address | unit: Str {
   light        | 5                | "mA"
 }
 
+// The parts that are plugged in, if `last_part` is the farthest.
+pub fn as_far_as(last_part: Part) -> [Part] { Part.all[..Int(last_part) + 1] }
+
 // The next part toward the tester.
 pub fn Part.previous(self) -> Part? { Part.all.get(Int(self) - 1) }
 

@@ -10,12 +10,7 @@ const max_quoted_polls = 3
 const max_listed_series = 8
 
 // `rounds` is how many were asked for.
-pub fn lines(
-  polls: [Poll],
-  findings: [Finding],
-  rounds: Int,
-  last_part: Part = :light,
-) -> List<Text> {
+pub fn lines(polls: [Poll], findings: [Finding], rounds: Int, last_part: Part) -> List<Text> {
   // A line starts with HEALTHY exactly when there are no findings.
   claim says_healthy(result) == findings.is_empty()
 

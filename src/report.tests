@@ -23,7 +23,7 @@ fn poll_of(part: Part, reply: Reply) -> Poll { Poll { part, echo: sound_echo, re
 // The report on findings that each cite the same three polls.
 fn report_of(causes: [Cause]) -> Text {
   findings = causes.map(cause => Finding { cause, cited: [0, 1, 2] })
-  lines(List.filled(3, poll_of(:motor, :silence)), findings, rounds: 1).join("\n")
+  lines(List.filled(3, poll_of(:motor, :silence)), findings, 1, :light).join("\n")
 }
 
 test "each cause has its own advice" {
@@ -59,7 +59,7 @@ test "the cable is to be mended before any part, and what isn't judged comes las
 }
 
 test "even one withheld poll asks for the wire to be mended" {
-  report = lines([poll_of(:motor, :silence)], [Finding { cause: :withheld, cited: [0] }], rounds: 1)
+  report = lines([poll_of(:motor, :silence)], [Finding { cause: :withheld, cited: [0] }], 1, :light)
   expect report.has("  No part is blamed. Mend the wire, then test again.")
 }
 

@@ -8,7 +8,7 @@ import ./wire { Wire }
 
 pub type Stand { setup: Setup, pub readonly rounds: Int, pub readonly is_quick: Bool }
 
-pub fn Stand.new(take setup: Setup, rounds: Int, is_quick: Bool = false) -> Stand {
+pub fn Stand.new(take setup: Setup, rounds: Int, is_quick: Bool) -> Stand {
   Stand { setup, rounds, is_quick }
 }
 

@@ -30,9 +30,9 @@ fn Plan.stops_after(self, rounds_made: Int, tally: Tally) -> Bool {
 
 // Polls every part as far as `last_part` in turn, `rounds` times over. A quick run stops sooner if
 // its polls settle a fault.
-pub fn make_run(rounds: Int, last_part: Part = :light, is_quick: Bool = false) -> List<Poll> {
+pub fn make_run(rounds: Int, last_part: Part, is_quick: Bool) -> List<Poll> {
   // No part is passed over or polled too often, and there's a result for each poll.
-  spec part_count = Int(last_part) + 1
+  spec part_count = round_size(last_part)
   spec full_size = part_count * max(rounds, 0)
   claim result.size % part_count == 0 and result.size <= full_size
   claim (is_quick or result.size == full_size) and take_turn.calls.size == result.size
@@ -73,7 +73,7 @@ pub fn make_run(rounds: Int, last_part: Part = :light, is_quick: Bool = false) -
 
     spec earlier = polls
     var is_over = false
-    for at, part in Part.all[..Int(last_part) + 1] {
+    for at, part in parts.as_far_as(last_part) {
       invariant polls.size == earlier.size + at and polls[..earlier.size] == earlier
       invariant take_turn.calls.size == polls.size
       invariant every index, call in take_turn.calls { call.result?.polled == polls[index] }
@@ -123,10 +123,12 @@ fn take_turn(plan: Plan, round: Int, part: Part, earlier: Tally) -> Turn {
   Turn { polled, ends_run: plan.stops_after(round, earlier.plus(polled)) }
 }
 
+spec fn round_size(last_part: Part) -> Int { Int(last_part) + 1 }
+
 // Whether a run had to go on after each round from the third to `last_round`.
 spec fn was_unsettled(polls: [Poll], last_part: Part, last_round: Int) -> Bool {
   every round in 3..=last_round {
-    end = round * (Int(last_part) + 1)
+    end = round * round_size(last_part)
     end <= polls.size and must_go_on(polls[..end], last_part, round)
   }
 }

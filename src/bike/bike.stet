@@ -40,7 +40,7 @@ pub fn message_of(part: Part) -> Message {
 pub type Bike { cable: Cable, nodes: List<Node>, time: Int = 0, is_tester_pulling: Bool = false }
 
 // Everything beyond `last_part` is unplugged.
-pub fn Bike.new(setup: Setup, last_part: Part = :light) -> Bike {
+pub fn Bike.new(setup: Setup, last_part: Part) -> Bike {
   var rng = random.new(setup.seed), nodes = List<Node>()
   for part in Part.all {
     if setup.cut_before == part or part.is_beyond(last_part) { break }
