@@ -7,6 +7,7 @@ import ./echo { Echo }
 import ./listener { Reply }
 import ./locate { Search }
 import ./parts { Part }
+import ./run { Run, is_ascending }
 import ./tester { Poll }
 
 pub type WireFault = short_to_ground | short_to_supply | passing_short | slow_edges
@@ -18,7 +19,7 @@ pub type Cause =
   | part(Part, PartFault)
   | withheld  // A reply was bad, but on a wire that can't be trusted.
 
-// `cited` holds indexes into the list of polls.
+// `cited` holds the indexes of its polls.
 pub data Finding { cause: Cause, cited: List<Int> }
 
 // A finding with fewer polls than this could be a fluke, and is only reported as a suspicion.
@@ -124,10 +125,6 @@ spec fn cites_exactly(finding: Finding, polls: [Poll]) -> Bool {
     }
 }
 
-spec fn is_ascending(numbers: [Int]) -> Bool {
-  every at in 1..numbers.size { numbers[at - 1] < numbers[at] }
-}
-
 spec fn is_mostly_out_of_step(part: Part, polls: [Poll]) -> Bool {
   polls.count(poll => poll.part == part and poll.reply is :out_of_step(_))
     > polls.count(poll => poll.part == part and poll.reply is :garbled)
@@ -163,26 +160,27 @@ spec fn is_firm(cause: Cause, polls: [Poll], last_part: Part) -> Bool {
     and polls.count(poll => counts_toward(poll, cause, polls)) >= 3
 }
 
-// Findings come in the order of their first polls. A healthy bicycle has none. `last_part` is the
-// farthest part that was plugged in.
-pub fn diagnose(polls: [Poll], last_part: Part) -> List<Finding> {
+// The findings of a single run, in the order of their first polls. A healthy bicycle has none.
+pub fn diagnose(run: Run) -> List<Finding> {
+  require run.start == 0
+
   // No part is blamed, for silence or anything else, if any echo failed.
   claim every finding in result {
     if finding.cause is :part(_, _) {
-      every poll in polls { poll.echo.verdict() is :good }
+      every poll in run.polls { poll.echo.verdict() is :good }
     }
   }
 
   // Every finding cites polls, and each of them supports it.
   claim every finding in result {
     finding.cited.size > 0 and every index in finding.cited {
-      0 <= index < polls.size and supports(polls[index], finding.cause)
+      0 <= index < run.polls.size and supports(run.polls[index], finding.cause)
     }
   }
 
   // A finding cites all the polls that count toward it and no others, in order and once each. So
   // their number, which tells a fault from a suspicion, is neither padded nor cut short.
-  claim every finding in result { cites_exactly(finding, polls) }
+  claim every finding in result { cites_exactly(finding, run.polls) }
 
   // No cause is split into two findings, and no poll is cited by two.
   claim every later in 0..result.size {
@@ -193,44 +191,46 @@ pub fn diagnose(polls: [Poll], last_part: Part) -> List<Finding> {
   }
 
   // No poll that went wrong is left out.
-  claim every index, poll in polls {
+  claim every index, poll in run.polls {
     went_well(poll) or any finding in result { finding.cited.has(index) }
   }
 
   // The run's other polls don't contradict a finding.
-  claim every finding in result { fits_run(finding.cause, polls, :single_run(last_part)) }
+  claim every finding in result {
+    fits_run(finding.cause, run.polls, :single_run(run.last_part))
+  }
 
   // No part is said to have a twin when its garbled replies outnumber those out of step five to
   // one.
   claim every finding in result {
-    if finding.cause is :part(part, :collision) { not is_garbled_five_to_one(part, polls) }
+    if finding.cause is :part(part, :collision) { not is_garbled_five_to_one(part, run.polls) }
   }
 
   // A short can delay a rise. So if there's one, a poll that had any rise within the limit is no
   // evidence of slow edges.
   claim every finding in result {
-    if finding.cause is :wire(:slow_edges) and has_short(polls) {
+    if finding.cause is :wire(:slow_edges) and has_short(run.polls) {
       every index in finding.cited {
-        polls[index].echo.fastest_rise is some(quickest) and quickest > 10_000
+        run.polls[index].echo.fastest_rise is some(quickest) and quickest > 10_000
       }
     }
   }
 
   // A bicycle is called healthy exactly when every poll went well.
-  claim result.is_empty() == every poll in polls { went_well(poll) }
+  claim result.is_empty() == every poll in run.polls { went_well(poll) }
 
-  causes = explain_each(polls, :single_run(last_part))
+  causes = explain_each(run.polls, :single_run(run.last_part))
   findings = gather(causes)
 
   // Of the findings, only the one with a poll's own cause has to cite it.
   prove every finding in findings {
-    every index, poll in polls {
-      counts_toward(poll, finding.cause, polls) == (causes[index] == finding.cause)
+    every index, poll in run.polls {
+      counts_toward(poll, finding.cause, run.polls) == (causes[index] == finding.cause)
     }
   } by {
     // No poll counts toward two causes that both fit its run.
     if causes[index] is some(cause) {
-      cause_is_unique(polls, :single_run(last_part), poll, cause, finding.cause)
+      cause_is_unique(run.polls, :single_run(run.last_part), poll, cause, finding.cause)
     }
   }
 
@@ -244,7 +244,7 @@ pub fn diagnose_search(search: Search) -> List<Finding> {
     if finding.cause is :part(part, _) {
       Int(part) <= Int(search.last_run().last_part) and every run in search.runs {
         every index in finding.cited {
-          if run.start <= index < run.end { not locate.felt_fault(run, search.polls) }
+          if run.has_index(index) { not locate.felt_fault(run) }
         }
       }
     }
@@ -255,9 +255,9 @@ pub fn diagnose_search(search: Search) -> List<Finding> {
   // Every finding cites polls, in order and once each, and no cause has two findings.
   claim result.size > 0 and has_distinct_causes(result)
   claim every finding in result {
-    finding.cited.size > 0
-      and is_ascending(finding.cited)
-      and every index in finding.cited { 0 <= index < search.polls.size }
+    finding.cited.size > 0 and is_ascending(finding.cited) and every index in finding.cited {
+      any run in search.runs { run.has_index(index) }
+    }
   }
 
   // Each poll that's cited counts toward its finding, going by its own run alone.
@@ -266,8 +266,10 @@ pub fn diagnose_search(search: Search) -> List<Finding> {
   }
 
   // Every poll that went wrong, in any run, is cited by exactly one finding.
-  claim every index, poll in search.polls {
-    went_well(poll) or any finding in result { finding.cited.has(index) }
+  claim every run in search.runs {
+    every at, poll in run.polls {
+      went_well(poll) or any finding in result { finding.cited.has(run.start + at) }
+    }
   }
 
   claim every later in 0..result.size {
@@ -278,10 +280,17 @@ pub fn diagnose_search(search: Search) -> List<Finding> {
 
   var causes = List<Cause?>()
   for at, run in search.runs {
-    invariant causes.size == if at == 0 { 0 } else { search.runs[at - 1].end }
+    invariant causes.size == if at == 0 { 0 } else { search.runs[at - 1].end() }
     invariant every index, cause in causes { is_explained_in_run(search, index, cause) }
 
-    causes.append(explain_each(search.polls_of(run), :search))
+    causes.append(explain_each(run.polls, :search))
+  }
+
+  // This keeps the proof quick that no poll is left out.
+  prove every run in search.runs {
+    every at, poll in run.polls {
+      run.start + at < causes.size and (went_well(poll) or causes[run.start + at] is not none)
+    }
   }
 
   gather(causes)
@@ -289,8 +298,7 @@ pub fn diagnose_search(search: Search) -> List<Finding> {
 
 spec fn is_explained_in_run(search: Search, index: Int, cause: Cause?) -> Bool {
   any run in search.runs {
-    0 <= run.start <= index < run.end <= search.polls.size
-      and is_explained(search.polls[index], cause, search.polls[run.start..run.end], :search)
+    run.has_index(index) and is_explained(run.polls[index - run.start], cause, run.polls, :search)
   }
 }
 

@@ -2,18 +2,18 @@ import ./bike/bike { Bike, Setup }
 import ./bike/cable { Rail, Short }
 import ./bike/node { Defect }
 import ./decoder { Misfit }
-import ./fixtures { FewRounds, SoundRise, run_of, search_of, sound_echo }
+import ./fixtures { FewRounds, SoundRise, run_of, run_with, search_of, sound_echo }
 import ./listener { Answer }
 import ./wire { Wire }
 
 fn causes_of(setup: Setup, rounds: Int = 8, last_part: Part = :light) -> List<Cause> {
-  diagnose(run_of(setup, rounds, last_part), last_part).map(finding => finding.cause)
+  diagnose(run_of(setup, rounds, last_part)).map(finding => finding.cause)
 }
 
 test "a sound bicycle has no findings" (seed: Int) { expect causes_of(Setup { seed }) == [] }
 
 test "a dead display is blamed, by its own polls" {
-  expect diagnose(run_of(Setup { defects: [(:display, :dead)] }, 3), :light)
+  expect diagnose(run_of(Setup { defects: [(:display, :dead)] }, 3))
     == [Finding { cause: :part(:display, :silent), cited: [3, 8, 13] }]
 }
 
@@ -121,10 +121,8 @@ test "on a sound wire, the findings are just the faults that were planted" (
   expect Set.of(causes_of(setup, 30)) == expected
 }
 
-fn faults_in(polls: [Poll]) -> Set<Cause> {
-  Set.of(
-    diagnose(polls, :light).filter(finding => finding.is_fault()).map(finding => finding.cause)
-  )
+fn faults_in(run: Run) -> Set<Cause> {
+  Set.of(diagnose(run).filter(finding => finding.is_fault()).map(finding => finding.cause))
 }
 
 // Each of these can pass for another, or for a cut, in a few rounds.
@@ -166,9 +164,9 @@ test "a short that nudges one rise past the limit isn't taken for slow edges" {
 }
 
 test "with no short, a wire that's barely past the limit is slow" {
-  polls = run_of(Setup { rise: 10_100 }, 8)
-  expect polls.any(poll => poll.echo.has_prompt_rise())
-  expect diagnose(polls, :light).map(finding => finding.cause) == [:wire(:slow_edges)]
+  run = run_of(Setup { rise: 10_100 }, 8)
+  expect run.polls.any(poll => poll.echo.has_prompt_rise())
+  expect diagnose(run).map(finding => finding.cause) == [:wire(:slow_edges)]
 }
 
 test "garbled replies count toward a collision only if more replies were out of step" {
@@ -179,9 +177,9 @@ test "garbled replies count toward a collision only if more replies were out of 
     reply: :out_of_step(Misfit { position: 1, width: 900, rate: 20_000 }),
   }
 
-  expect diagnose([out_of_step, garbled, out_of_step], :light)
+  expect diagnose(run_with([out_of_step, garbled, out_of_step]))
     == [Finding { cause: :part(:light, :collision), cited: [0, 1, 2] }]
-  expect diagnose([garbled, out_of_step, garbled], :light) == [
+  expect diagnose(run_with([garbled, out_of_step, garbled])) == [
     Finding { cause: :part(:light, :wrong_bits), cited: [0, 2] },
     Finding { cause: :part(:light, :collision), cited: [1] },
   ]
@@ -224,11 +222,11 @@ table ReplyKind | reply: Reply {
   silence       | :silence
 }
 
-fn expect_tally_agrees(polls: [Poll], last_part: Part) {
-  tally = tally_of(polls)
-  faults = diagnose(polls, last_part).filter(finding => finding.is_fault())
-  expect tally.shows_fault(last_part) == not faults.is_empty()
-  expect tally.shows_cut_or_wrong_bits(last_part)
+fn expect_tally_agrees(run: Run) {
+  tally = tally_of(run.polls)
+  faults = diagnose(run).filter(finding => finding.is_fault())
+  expect tally.shows_fault(run.last_part) == not faults.is_empty()
+  expect tally.shows_cut_or_wrong_bits(run.last_part)
     == faults.any(fault => fault.cause is :cut_before(_) | :part(_, :wrong_bits))
 }
 
@@ -247,10 +245,10 @@ test "a tally shows a fault just when the diagnosis has one" (
     }
   }
 
-  expect_tally_agrees(polls, last_part)
+  expect_tally_agrees(run_with(polls, last_part))
   for (at, kind) in failed_echoes {
     polls[Int(at) % polls.size].echo = kind.echo
-    expect_tally_agrees(polls, last_part)
+    expect_tally_agrees(run_with(polls, last_part))
   }
 }
 
@@ -259,7 +257,7 @@ test "a tally agrees about a cut after any round" (
   last_part: Part,
   rounds: FewRounds,
 ) {
-  expect_tally_agrees(run_of(Setup { cut_before }, rounds, last_part), last_part)
+  expect_tally_agrees(run_of(Setup { cut_before }, rounds, last_part))
 }
 
 type Count = Int where 0 <= it <= 40
@@ -288,5 +286,6 @@ test "a part's spoiled replies are shared out by its own counts" (
     if collision > 0 { expected[:part(part, :collision)] = collision }
   }
 
-  expect Map.of(diagnose(polls, :light), finding => (finding.cause, finding.cited.size)) == expected
+  expect Map.of(diagnose(run_with(polls)), finding => (finding.cause, finding.cited.size))
+    == expected
 }

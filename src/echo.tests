@@ -124,13 +124,13 @@ test "a blip at any moment of a poll spoils its echo, or else is heard as a bad 
 test "a run ends by watching the wire for 50 ms low, and then for 50 ms high" {
   rounds = each(1, 2)
   (clean, released_at) = with Wire = Loopback(none) {
-    (survey.make_run(rounds, :light, is_quick: false), Wire.last_sent_at)
+    (survey.make_run(rounds, :light, is_quick: false).polls, Wire.last_sent_at)
   }
 
   expect clean.all(polled => polled.echo.verdict() is :good)
   for offset in -49_900..=49_900 by 200 {
     polls = with Wire = Loopback(:blip(released_at + 1_000 * offset)) {
-      survey.make_run(rounds, :light, is_quick: false)
+      survey.make_run(rounds, :light, is_quick: false).polls
     }
 
     expect polls.find_where(polled => polled.echo.verdict() is :erratic) == polls.size - 1

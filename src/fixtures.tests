@@ -3,6 +3,7 @@ import ./bike/bike { Setup }
 import ./echo { Echo }
 import ./locate { Search }
 import ./parts { Part }
+import ./run { Run }
 import ./stand { Stand }
 import ./tester { Poll }
 
@@ -20,17 +21,18 @@ pub type QuickRounds = Int where 1 <= it <= 24
 
 pub const sound_echo = Echo { began_high: true, edges_sent: 18, edges_heard: 18 }
 
-pub fn run_of(
-  setup: Setup,
-  rounds: Int,
-  last_part: Part = :light,
-  is_quick: Bool = false,
-) -> List<Poll> {
+pub fn run_of(setup: Setup, rounds: Int, last_part: Part = :light, is_quick: Bool = false) -> Run {
   Stand(setup, rounds, is_quick).run(last_part)
+}
+
+// A run of polls that a test made up, which didn't stop early.
+pub fn run_with(polls: [Poll], last_part: Part = :light) -> Run {
+  rounds = polls.count(poll => poll.part == last_part)
+  Run { last_part, rounds_asked: rounds, rounds_made: rounds, polls }
 }
 
 // A search of the whole bicycle, with one round in each run.
 pub fn search_of(setup: Setup) -> Search {
   bicycle = Stand(setup, 1, is_quick: false)
-  locate.search(bicycle, :light, bicycle.run(:light))
+  locate.search(bicycle, bicycle.run(:light))
 }

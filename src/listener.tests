@@ -8,7 +8,7 @@ import ./tester { Poll, poll }
 import ./transmission { frame_bits }
 
 fn display_replies(setup: Setup, rounds: Int = 20) -> List<Reply> {
-  polls = run_of(setup, rounds)
+  polls = run_of(setup, rounds).polls
   expect polls.all(each => each.echo.verdict() is :good)
   expect polls.all(each => each.part is :display or each.reply is :good(_))
   polls.filter(each => each.part is :display).map(each => each.reply)
@@ -144,7 +144,7 @@ test "a rate that starts right and drifts out is wrong" {
 
 test "wrong bits that keep time aren't taken for a second sender" {
   setup = Setup { defects: Part.all.map(part => (part, Defect.wrong_bits)) }
-  for each in run_of(setup, 300) { expect each.reply == :garbled }
+  for each in run_of(setup, 300).polls { expect each.reply == :garbled }
 }
 
 test "two senders never pass for one, and their edges nearly always show it" {

@@ -5,11 +5,8 @@ import ./fixtures { FewRounds, Micros, run_of, search_of }
 
 test "a search stops at the first clean run" {
   found = search_of(Setup { short: :solid(:ground), short_stretch: :display })
-  expect found.runs == [
-    Run { last_part: :light, start: 0, end: 5 },
-    Run { last_part: :display, start: 5, end: 9 },
-    Run { last_part: :pedals, start: 9, end: 12 },
-  ]
+  expect found.runs.map(run => (run.last_part, run.start, run.end()))
+    == [(:light, 0, 5), (:display, 5, 9), (:pedals, 9, 12)]
   expect found.place()
     == Place { stretch: :display, failed_with: [5, 6, 7, 8], good_without: [9, 10, 11] }
 }
@@ -52,13 +49,13 @@ test "the place is that of the nearest fault that was planted to spoil the echo"
   }
 
   bicycle = Stand(setup, rounds, is_quick: false)
-  polls = bicycle.run(last_part)
-  expect has_failed_echo(polls) == not faulty.is_empty()
+  first = bicycle.run(last_part)
+  expect first.has_failed_echo() == not faulty.is_empty()
 
   nearest = faulty.min_by(stretch => Int(stretch)) else return
-  found = search(bicycle, last_part, polls)
+  found = search(bicycle, first)
   expect found.place().stretch == nearest
   for run in found.runs {
-    expect found.polls_of(run) == run_of(setup, rounds, run.last_part)
+    expect Run { ..run, start: 0 } == run_of(setup, rounds, run.last_part)
   }
 }

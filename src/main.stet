@@ -6,14 +6,15 @@ import ./evidence
 import ./locate
 import ./options
 import ./report
+import ./run { Run }
 import ./stand { Stand }
 import ./survey
-import ./tester { Poll }
 
 fn main() -> u8 {
   // It exits with 0 if every poll went well, and otherwise with 1.
-  claim every survey.make_run(_, _) returned polls {
-    is_healthy = locate.search never called and every poll in polls { diagnosis.went_well(poll) }
+  claim every survey.make_run(_, _) returned run {
+    is_healthy = locate.search never called
+      and every poll in run.polls { diagnosis.went_well(poll) }
     result == if is_healthy { 0 } else { 1 }
   }
 
@@ -31,30 +32,24 @@ fn main() -> u8 {
   // Every poll is kept to be cited, so no run is asked for more than 200,000 rounds.
   claim before survey.make_run(rounds) { 1 <= rounds <= 200_000 }
 
-  // It prints the report on those polls.
-  claim after survey.make_run(rounds, last) returned polls {
-    report.search_lines called
-      or print_lines(report.lines(polls, diagnosis.diagnose(polls, last), rounds, last)) called
+  // It prints the report on that run, or on the search.
+  claim after survey.make_run(_, _) returned run {
+    diagnosis.diagnose_search called
+      or print_lines(report.lines([run], none, diagnosis.diagnose(run))) called
   }
 
-  claim after locate.search(bicycle, _, _) returned search {
-    print_lines(
-      report.search_lines(search, diagnosis.diagnose_search(search), bicycle.rounds)
-    ) called
+  claim after locate.search(_, _) returned search {
+    print_lines(report.lines(search.runs, search.place(), diagnosis.diagnose_search(search))) called
   }
 
   // It searches exactly when it's asked to and an echo failed, and carries on from that run.
-  claim before locate.search(_, last_part, polls) {
+  claim before locate.search(_, given) {
     (any options.parse(_) returned asked { asked.0.locate })
-      and any survey.make_run(_, last) returned made {
-        last == last_part and made == polls and tester.has_failed_echo(made)
-      }
+      and any survey.make_run(_, _) returned run { run == given and run.has_failed_echo() }
   }
 
-  claim locate.search called or every survey.make_run(_, _) returned polls {
-    every options.parse(_) returned asked {
-      not asked.0.locate or not tester.has_failed_echo(polls)
-    }
+  claim locate.search called or every survey.make_run(_, _) returned run {
+    every options.parse(_) returned asked { not asked.0.locate or not run.has_failed_echo() }
   }
 
   // Only a search makes more than one run.
@@ -66,24 +61,27 @@ fn main() -> u8 {
 
   arguments = Env.args()
   (chosen, setup) = options.parse(arguments.map(word => word[..])) catch e { return cli.report(e) }
-  last_part = chosen.last_part()
   bicycle = Stand(setup, chosen.rounds, chosen.quick)
-  polls = bicycle.run(last_part)
-  if chosen.locate and tester.has_failed_echo(polls) {
-    search = locate.search(bicycle, last_part, polls)
-    if chosen.log { print_log(search.polls) }
-    print_lines(report.search_lines(search, diagnosis.diagnose_search(search), chosen.rounds))
+  first = bicycle.run(chosen.last_part())
+  if chosen.locate and first.has_failed_echo() {
+    search = locate.search(bicycle, first)
+    if chosen.log { print_log(search.runs) }
+    print_lines(report.lines(search.runs, search.place(), diagnosis.diagnose_search(search)))
     return 1
   }
 
-  if chosen.log { print_log(polls) }
-  findings = diagnosis.diagnose(polls, last_part)
-  print_lines(report.lines(polls, findings, chosen.rounds, last_part))
+  findings = diagnosis.diagnose(first)
+  runs = [first]
+  if chosen.log { print_log(runs) }
+  print_lines(report.lines(runs, none, findings))
   if findings.is_empty() { 0 } else { 1 }
 }
 
-fn print_log(polls: [Poll]) {
-  for index, poll in polls { Console.print(evidence.poll_line(index, poll)) }
+fn print_log(runs: [Run]) {
+  for run in runs {
+    for at, poll in run.polls { Console.print(evidence.poll_line(run.start + at, poll)) }
+  }
+
   Console.print("")
 }
 

@@ -1,111 +1,80 @@
 // The report for the mechanic: how each part did, and then each finding with its evidence.
 import ./diagnosis { Cause, Finding, Procedure }
 import ./evidence { poll_name }
-import ./locate { Place, Search }
+import ./locate { Place }
 import ./parts { Part }
-import ./tester { Poll }
+import ./run { Run, poll_at }
 import ./timing
 
 const max_quoted_polls = 3
 const max_listed_series = 8
 
-// `rounds` is how many were asked for.
-pub fn lines(polls: [Poll], findings: [Finding], rounds: Int, last_part: Part) -> List<Text> {
-  // A line starts with HEALTHY exactly when there are no findings.
-  claim says_healthy(result) == findings.is_empty()
+// The report on a single run, which has no place, or on all the runs of a search.
+pub fn lines(runs: [Run], place: Place?, findings: [Finding]) -> List<Text> {
+  require runs.size > 0
 
-  // After the summary comes a paragraph for each finding, and nothing else.
-  claim findings.is_empty()
-    or (result.size >= 6
-      and result[6..] == paragraphs(
-        findings,
-        polls,
-        :single_run(last_part),
-        stopped_early(polls, last_part, rounds),
-      ))
+  // A line starts with HEALTHY exactly when nothing was found.
+  spec is_healthy = place is none and findings.is_empty()
+  claim says_healthy(result) == is_healthy
 
-  var output = summary(polls, last_part, rounds)
-  if findings.is_empty() {
-    extent = if last_part is :light { "" } else { " as far as the {last_part.name}" }
-    output.append(["", "HEALTHY{extent}: every echo and every reply was good."])
+  // After a line for each run and each part come any place and the findings, and nothing else.
+  spec summary_size = runs.size + 5
+  claim is_healthy
+    or (result.size >= summary_size
+      and result[summary_size..]
+        == if place is some(found) {
+          place_paragraph(found) + paragraphs(findings, runs, :search)
+        } else {
+          paragraphs(findings, runs, :single_run(runs[0].last_part))
+        })
+
+  opening = summary(runs, is_search: place is not none)
+  match place {
+    some(found) => opening + place_paragraph(found) + paragraphs(findings, runs, :search)
+    none if findings.is_empty() => opening + healthy_paragraph(runs[0].last_part)
+    none => opening + paragraphs(findings, runs, :single_run(runs[0].last_part))
   }
-
-  was_stopped = stopped_early(polls, last_part, rounds)
-  output + paragraphs(findings, polls, :single_run(last_part), was_stopped)
-}
-
-// The report on all the runs that --locate made.
-pub fn search_lines(search: Search, findings: [Finding], rounds: Int) -> List<Text> {
-  claim not says_healthy(result)
-
-  // After a line for each run and each part come the place and the findings, and nothing else.
-  spec summary_size = search.runs.size + 5
-  claim result.size >= summary_size
-    and result[summary_size..]
-      == place_paragraph(search.place())
-        + paragraphs(findings, search.polls, :search, any_stopped_early(search, rounds))
-
-  opening = search_summary(search, rounds) + place_paragraph(search.place())
-  opening + paragraphs(findings, search.polls, :search, any_stopped_early(search, rounds))
-}
-
-fn rounds_made(polls: [Poll], last_part: Part) -> Int { polls.size / (Int(last_part) + 1) }
-
-fn stopped_early(polls: [Poll], last_part: Part, rounds: Int) -> Bool {
-  rounds_made(polls, last_part) < rounds
-}
-
-fn any_stopped_early(search: Search, rounds: Int) -> Bool {
-  search.runs.any(run => stopped_early(search.polls_of(run), run.last_part, rounds))
 }
 
 spec fn says_healthy(output: [Text]) -> Bool {
   any line in output { line.starts_with("HEALTHY") }
 }
 
-fn summary(polls: [Poll], last_part: Part, rounds: Int) -> List<Text> {
-  claim result.size == 6 and not says_healthy(result)
-
-  var output: List<Text> = ["wire     {echo_tally(polls)}{stop_note(polls, last_part, rounds)}"]
-  for part in Part.all { output.push(part_summary(part, polls, last_part)) }
-  output
-}
-
-fn search_summary(search: Search, rounds: Int) -> List<Text> {
-  claim result.size == search.runs.size + 5 and not says_healthy(result)
+// A line for each run's echoes, and then one for each part's replies in the last run.
+fn summary(runs: [Run], is_search: Bool) -> List<Text> {
+  claim result.size == runs.size + 5 and not says_healthy(result)
 
   var output = List<Text>()
-  for at, run in search.runs {
-    extent = "from {poll_name(run.start)}, as far as the {run.last_part.name}"
-    note = stop_note(search.polls_of(run), run.last_part, rounds)
-    output.push("run {at + 1}    {echo_tally(search.polls_of(run))}, {extent}{note}")
-  }
-
-  last = search.last_run()
-  for part in Part.all {
-    output.push(part_summary(part, search.polls_of(last), last.last_part))
-  }
-
+  for at, run in runs { output.push(run_summary(run, at + 1, is_search)) }
+  for part in Part.all { output.push(part_summary(part, runs[runs.size - 1])) }
   output
 }
 
-fn echo_tally(polls: [Poll]) -> Text {
-  "{polls.count(poll => poll.echo.verdict() is :good)} of {polls.size} echoes good"
-}
-
-// It's empty for a run that made all its rounds.
-fn stop_note(polls: [Poll], last_part: Part, rounds: Int) -> Text {
-  if not stopped_early(polls, last_part, rounds) { return "" }
-  ", stopped after {rounds_made(polls, last_part)} of {rounds} rounds"
-}
-
-fn part_summary(part: Part, polls: [Poll], last_part: Part) -> Text {
+fn run_summary(run: Run, number: Int, is_search: Bool) -> Text {
   claim not result.starts_with("HEALTHY")
 
-  if part.is_beyond(last_part) { return "{part.name.pad_end(8)} unplugged" }
+  good = run.polls.count(poll => poll.echo.verdict() is :good)
+  echoes = "{good} of {run.polls.size} echoes good"
+  var line = if is_search {
+    "run {number}    {echoes}, from {poll_name(run.start)}, as far as the {run.last_part.name}"
+  } else {
+    "wire     {echoes}"
+  }
+
+  if run.stopped_early() {
+    line.add(", stopped after {run.rounds_made} of {run.rounds_asked} rounds")
+  }
+
+  line
+}
+
+fn part_summary(part: Part, run: Run) -> Text {
+  claim not result.starts_with("HEALTHY")
+
+  if part.is_beyond(run.last_part) { return "{part.name.pad_end(8)} unplugged" }
 
   var asked = 0, good = 0, rates = List<Int>()
-  for poll in polls {
+  for poll in run.polls {
     if poll.part != part { continue }
     asked += 1
     if poll.reply is :good(_) { good += 1 }
@@ -120,6 +89,11 @@ fn part_summary(part: Part, polls: [Poll], last_part: Part) -> Text {
   }
 
   line
+}
+
+fn healthy_paragraph(last_part: Part) -> List<Text> {
+  extent = if last_part is :light { "" } else { " as far as the {last_part.name}" }
+  ["", "HEALTHY{extent}: every echo and every reply was good."]
 }
 
 fn place_paragraph(place: Place) -> List<Text> {
@@ -139,27 +113,16 @@ fn place_paragraph(place: Place) -> List<Text> {
   output
 }
 
-// `was_stopped` says whether any run in the report stopped early.
-fn paragraphs(
-  findings: [Finding],
-  polls: [Poll],
-  procedure: Procedure,
-  was_stopped: Bool,
-) -> List<Text> {
+fn paragraphs(findings: [Finding], runs: [Run], procedure: Procedure) -> List<Text> {
   spec ordered = findings.sorted_by(finding => urgency(finding.cause))
-  claim result == ordered.flat_map(finding => paragraph(finding, polls, procedure, was_stopped))
+  claim result == ordered.flat_map(finding => paragraph(finding, runs, procedure))
   claim not says_healthy(result)
 
   by_urgency = findings.sorted_by(finding => urgency(finding.cause))
-  by_urgency.flat_map(finding => paragraph(finding, polls, procedure, was_stopped))
+  by_urgency.flat_map(finding => paragraph(finding, runs, procedure))
 }
 
-fn paragraph(
-  finding: Finding,
-  polls: [Poll],
-  procedure: Procedure,
-  was_stopped: Bool,
-) -> List<Text> {
+fn paragraph(finding: Finding, runs: [Run], procedure: Procedure) -> List<Text> {
   spec count = finding.cited.size
   claim result.size == 4 + min(count, 3) and not says_healthy(result)
 
@@ -177,10 +140,12 @@ fn paragraph(
   claim result[3]
     == "  Evidence, from {finding.cited.size.with_noun("poll", "polls")}: {citation(finding.cited)}"
   claim every at in 0..min(count, 3) {
-    result[4 + at] == "    {evidence.poll_line(finding.cited[at], polls[finding.cited[at]])}"
+    result[4 + at]
+      == "    {evidence.poll_line(finding.cited[at], poll_at(runs, finding.cited[at]))}"
   }
 
   next_step = if is_doubtful(finding) {
+    was_stopped = runs.any(run => run.stopped_early())
     how = if was_stopped { "without --quick" } else { "with more --rounds" }
     "That's too few polls to be sure. Test again {how}."
   } else {
@@ -194,7 +159,7 @@ fn paragraph(
     "  Evidence, from {counted_citation(finding.cited)}",
   ]
   for index in finding.cited.first_items(max_quoted_polls) {
-    output.push("    {evidence.poll_line(index, polls[index])}")
+    output.push("    {evidence.poll_line(index, poll_at(runs, index))}")
   }
 
   output

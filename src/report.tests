@@ -1,7 +1,8 @@
-import ./fixtures { sound_echo }
+import ./fixtures { run_with, sound_echo }
 import ./frame { Message }
 import ./listener { Answer, Reply }
 import ./reader { indexes_in }
+import ./tester { Poll }
 
 expect citation([3]) == "#4"
 expect citation([0, 1, 2, 3, 4, 5, 6, 7]) == "#1, #2, #3, #4, #5, #6, #7, #8"
@@ -23,7 +24,7 @@ fn poll_of(part: Part, reply: Reply) -> Poll { Poll { part, echo: sound_echo, re
 // The report on findings that each cite the same three polls.
 fn report_of(causes: [Cause]) -> Text {
   findings = causes.map(cause => Finding { cause, cited: [0, 1, 2] })
-  lines(List.filled(3, poll_of(:motor, :silence)), findings, 1, :light).join("\n")
+  lines([run_with(List.filled(3, poll_of(:motor, :silence)))], none, findings).join("\n")
 }
 
 test "each cause has its own advice" {
@@ -59,7 +60,8 @@ test "the cable is to be mended before any part, and what isn't judged comes las
 }
 
 test "even one withheld poll asks for the wire to be mended" {
-  report = lines([poll_of(:motor, :silence)], [Finding { cause: :withheld, cited: [0] }], 1, :light)
+  run = run_with([poll_of(:motor, :silence)])
+  report = lines([run], none, [Finding { cause: :withheld, cited: [0] }])
   expect report.has("  No part is blamed. Mend the wire, then test again.")
 }
 
@@ -71,6 +73,6 @@ test "a part's summary spans its own rates, wrong ones included" {
     poll_of(:motor, :wrong_rate(Answer { message, first_rate: 24_000, last_rate: 21_000 })),
     poll_of(:motor, :silence),
   ]
-  expect part_summary(:motor, polls, :light)
+  expect part_summary(:motor, run_with(polls))
     == "motor    1 of 3 replies good, 19,000 to 24,000 bit/s"
 }

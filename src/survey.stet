@@ -6,6 +6,7 @@ import ./diagnosis { Tally, gives_cut_or_wrong_bits, gives_fault }
 import ./echo { Echo }
 import ./listener { listen }
 import ./parts { Part }
+import ./run { Run }
 import ./tester { Poll, has_just_watched }
 
 // Even a quick run doesn't stop before it has made this many rounds.
@@ -30,41 +31,45 @@ fn Plan.stops_after(self, rounds_made: Int, tally: Tally) -> Bool {
 
 // Polls every part as far as `last_part` in turn, `rounds` times over. A quick run stops sooner if
 // its polls settle a fault.
-pub fn make_run(rounds: Int, last_part: Part, is_quick: Bool) -> List<Poll> {
+pub fn make_run(rounds: Int, last_part: Part, is_quick: Bool) -> Run {
+  claim result.last_part == last_part and result.rounds_asked == rounds and result.start == 0
+
   // No part is passed over or polled too often, and there's a result for each poll.
   spec part_count = round_size(last_part)
   spec full_size = part_count * max(rounds, 0)
-  claim result.size % part_count == 0 and result.size <= full_size
-  claim (is_quick or result.size == full_size) and take_turn.calls.size == result.size
-  claim every index, polled in result { Int(polled.part) == index % part_count }
+  claim result.polls.size == part_count * result.rounds_made and result.polls.size <= full_size
+  claim (is_quick or result.polls.size == full_size) and take_turn.calls.size == result.polls.size
+  claim every index, polled in result.polls { Int(polled.part) == index % part_count }
 
   // Each result is just what its poll returned.
-  claim every index, call in take_turn.calls { call.result?.polled == result[index] }
+  claim every index, call in take_turn.calls { call.result?.polled == result.polls[index] }
 
   // A quick run stops after the first round, from the third on, after which its polls give a fault.
   // But until the 20th, it goes on while they give one for a cut or for wrong bits.
-  claim if result.size < full_size {
-    result.size >= 3 * part_count and gives_fault(result, last_part)
+  claim if result.polls.size < full_size {
+    result.polls.size >= 3 * part_count and gives_fault(result.polls, last_part)
   }
 
   claim if is_quick {
-    was_unsettled(result, last_part, result.size / part_count - 1)
+    was_unsettled(result.polls, last_part, result.rounds_made - 1)
   }
 
   // Nobody is sent after a cut or wrong bits by a run that stopped early with under 20 rounds.
-  claim if result.size < full_size and gives_cut_or_wrong_bits(result, last_part) {
-    result.size >= 20 * part_count
+  claim if result.polls.size < full_size and gives_cut_or_wrong_bits(result.polls, last_part) {
+    result.polls.size >= 20 * part_count
   }
 
   // Nobody is told that a bicycle is healthy on fewer polls than they asked for.
-  claim result.size == full_size or any polled in result { not diagnosis.went_well(polled) }
+  claim result.polls.size == full_size
+    or any polled in result.polls { not diagnosis.went_well(polled) }
 
   // However it stops, it ends with the watch.
   claim if rounds > 0 { has_just_watched() }
 
   plan = Plan { rounds, last_part, is_quick }
-  var polls = List<Poll>(), tally = Tally()
+  var polls = List<Poll>(), tally = Tally(), rounds_made = 0
   for round in 0..rounds {
+    invariant rounds_made == round
     invariant polls.size == part_count * round and take_turn.calls.size == polls.size
     invariant every index, call in take_turn.calls { call.result?.polled == polls[index] }
     invariant every index, polled in polls { Int(polled.part) == index % part_count }
@@ -91,10 +96,11 @@ pub fn make_run(rounds: Int, last_part: Part, is_quick: Bool) -> List<Poll> {
 
     proof diagnosis.tally_is_right(tally, polls, last_part)
     proof round_is_added(earlier, polls, last_part, round)
+    rounds_made += 1
     if is_over { break }
   }
 
-  polls
+  Run { last_part, rounds_asked: rounds, rounds_made, polls }
 }
 
 data Turn { polled: Poll, ends_run: Bool }

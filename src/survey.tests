@@ -1,17 +1,16 @@
 import ./bike/bike { Bike, Setup }
 import ./bike/cable { Rail, Short }
 import ./bike/node { Defect }
-import ./fixtures { QuickRounds, run_of }
-import ./tester { has_failed_echo }
+import ./fixtures { QuickRounds, run_of, run_with }
 import ./timing
 import ./wire { Wire }
 
 fn has_fault(polls: [Poll], last_part: Part) -> Bool {
-  diagnosis.diagnose(polls, last_part).any(finding => finding.is_fault())
+  diagnosis.diagnose(run_with(polls, last_part)).any(finding => finding.is_fault())
 }
 
 fn has_cut_or_wrong_bits(polls: [Poll], last_part: Part) -> Bool {
-  diagnosis.diagnose(polls, last_part)
+  diagnosis.diagnose(run_with(polls, last_part))
     .any(finding => finding.is_fault() and finding.cause is :cut_before(_) | :part(_, :wrong_bits))
 }
 
@@ -56,18 +55,18 @@ test "a quick run stops at the first round, from the third on, that settles a fa
   (short, rise, cut_before) = cable_fault
   var setup = Setup { seed, short, rise: rise else 2_000, cut_before, defects }
   if twin is some(part) { setup.twins.push(part) }
-  polls = run_of(setup, rounds, last_part, is_quick: true)
+  run = run_of(setup, rounds, last_part, is_quick: true)
 
   part_count = Int(last_part) + 1
   var due = min(3, rounds)
   while due < rounds {
-    so_far = polls[..due * part_count]
+    so_far = run.polls[..due * part_count]
     must_wait = due < 20 and has_cut_or_wrong_bits(so_far, last_part)
     if has_fault(so_far, last_part) and not must_wait { break }
     due += 1
   }
 
-  expect polls.size == due * part_count
+  expect run.rounds_made == due and run.polls.size == due * part_count
 }
 
 test "a quick run that stops for a flaky part is the plain run of as many rounds" (
@@ -76,8 +75,8 @@ test "a quick run that stops for a flaky part is the plain run of as many rounds
   last_part: Part,
 ) {
   setup = Setup { seed, defects: [(flaky, :flaky)] }
-  polls = run_of(setup, 12, last_part, is_quick: true)
-  expect polls == run_of(setup, polls.size / (Int(last_part) + 1), last_part)
+  quick = run_of(setup, 12, last_part, is_quick: true)
+  expect quick.polls == run_of(setup, quick.rounds_made, last_part).polls
 }
 
 test "however a quick run on a chafed wire stops, it finds the chafe and ends with the watch" {
@@ -86,8 +85,8 @@ test "however a quick run on a chafed wire stops, it finds the chafe and ends wi
   for seed in 0..100 {
     setup = Setup { seed, short: :chafed(rail), defects }
     with Wire = Stopwatch { bike: Bike(setup, :battery) } {
-      polls = make_run(1_000, :battery, is_quick: true)
-      expect polls.size < 1_000 and has_failed_echo(polls) and has_fault(polls, :battery)
+      run = make_run(1_000, :battery, is_quick: true)
+      expect run.polls.size < 1_000 and run.has_failed_echo() and has_fault(run.polls, :battery)
       expect Wire.released_at - Wire.pulled_at == 50 * timing.millisecond
       expect Wire.now() - Wire.released_at >= 50 * timing.millisecond
     }
@@ -96,10 +95,10 @@ test "however a quick run on a chafed wire stops, it finds the chafe and ends wi
 
 test "a quick run goes on if the watch takes its fault away" {
   setup = Setup { short: :chafed(:ground), defects: [(:battery, :dead)] }
-  expect has_fault(run_of(setup, 20, :battery)[..3], :battery)
+  expect has_fault(run_of(setup, 20, :battery).polls[..3], :battery)
 
-  polls = run_of(setup, 20, :battery, is_quick: true)
-  expect polls[..3] == run_of(setup, 3, :battery) and not has_fault(polls[..3], :battery)
+  polls = run_of(setup, 20, :battery, is_quick: true).polls
+  expect polls[..3] == run_of(setup, 3, :battery).polls and not has_fault(polls[..3], :battery)
   expect 3 < polls.size < 20 and has_fault(polls, :battery)
 }
 
@@ -108,5 +107,6 @@ test "a quick run that waits on a cut or wrong bits is the plain run of 20 round
     Setup { seed, cut_before: :display, defects: [(:battery, :dead)] },
     Setup { seed, defects: [(:motor, :wrong_bits), (:pedals, :flaky), (:light, :dead)] },
   )
-  expect run_of(setup, each(20, 21, 1_000), :light, is_quick: true) == run_of(setup, 20, :light)
+  expect run_of(setup, each(20, 21, 1_000), :light, is_quick: true).polls
+    == run_of(setup, 20, :light).polls
 }

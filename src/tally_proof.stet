@@ -59,30 +59,36 @@ proof fn cut_is_found(tally: Tally, polls: [Poll], last_part: Part) {
 }
 
 // So the faults that a run stops or goes on by are the FAULTs among its findings.
-pub proof fn fault_is_reported(polls: [Poll], last_part: Part) {
-  claim gives_fault(polls, last_part)
-    == any finding in diagnose(polls, last_part) { finding.is_fault() }
-  claim gives_cut_or_wrong_bits(polls, last_part) == any finding in diagnose(polls, last_part) {
+pub proof fn fault_is_reported(run: Run) {
+  require run.start == 0
+  claim gives_fault(run.polls, run.last_part) == any finding in diagnose(run) { finding.is_fault() }
+  claim gives_cut_or_wrong_bits(run.polls, run.last_part) == any finding in diagnose(run) {
     finding.cause is :cut_before(_) | :part(_, :wrong_bits) and finding.is_fault()
   }
 
-  findings = diagnose(polls, last_part)
+  findings = diagnose(run)
   prove every finding in findings {
-    finding.is_fault() == is_firm(finding.cause, polls, last_part)
+    finding.is_fault() == is_firm(finding.cause, run.polls, run.last_part)
   } by {
-    citations_are_counted(finding.cited, finding.cause, polls, polls.size)
+    citations_are_counted(finding.cited, finding.cause, run.polls, run.polls.size)
   }
 
   prove every cause: Cause {
-    if is_firm(cause, polls, last_part) {
+    if is_firm(cause, run.polls, run.last_part) {
       any finding in findings { finding.cause == cause }
     }
   } by {
-    if polls.find_where(poll => counts_toward(poll, cause, polls)) is some(index) {
+    if run.polls.find_where(poll => counts_toward(poll, cause, run.polls)) is some(index) {
       prove every finding in findings {
         if finding.cited.has(index) { finding.cause == cause }
       } by {
-        cause_is_unique(polls, :single_run(last_part), polls[index], cause, finding.cause)
+        cause_is_unique(
+          run.polls,
+          :single_run(run.last_part),
+          run.polls[index],
+          cause,
+          finding.cause,
+        )
       }
     }
   }

@@ -8,10 +8,6 @@ import ./wire { Wire }
 
 pub data Poll { part: Part, echo: Echo, reply: Reply }
 
-pub fn has_failed_echo(polls: [Poll]) -> Bool {
-  polls.any(each => each.echo.verdict() is not :good)
-}
-
 // The usual poll. Its echo covers both sides of the reply, so a wire that fails after the request
 // isn't taken for a silent part.
 pub fn poll(part: Part) -> Poll {

@@ -6,7 +6,7 @@ import ./frame { Message }
 import ./transmission { frame_bits }
 
 test "every sound part's message arrives exactly" (seed: Int, rise: SoundRise) {
-  for each in run_of(Setup { seed, rise }, 4) {
+  for each in run_of(Setup { seed, rise }, 4).polls {
     expect each.echo.verdict() == :good
     expect each.reply is :good(answer) and answer.message == bike.message_of(each.part)
   }
@@ -42,7 +42,7 @@ test "a passing short can't silence a part without spoiling that poll's echo" (
   seed: Int,
   rail: Rail,
 ) {
-  for each in run_of(Setup { seed, short: :chafed(rail) }, 20) {
+  for each in run_of(Setup { seed, short: :chafed(rail) }, 20).polls {
     expect each.reply is not :silence or each.echo.verdict() is not :good
     if each.reply is :good(answer) { expect answer.message == bike.message_of(each.part) }
   }
