@@ -24,9 +24,10 @@ fn is_settled(tally: Tally, rounds_made: Int, last_part: Part) -> Bool {
 
 data Plan { rounds: Int, last_part: Part, is_quick: Bool }
 
-// Whether a run stops after this many whole rounds, whose polls have this tally.
-fn Plan.stops_after(self, rounds_made: Int, tally: Tally) -> Bool {
-  rounds_made == @rounds or (@is_quick and is_settled(tally, rounds_made, @last_part))
+// Whether a run stops with a round's last poll. `earlier` is the tally of the polls before it.
+fn Plan.stops_with(self, polled: Poll, earlier: Tally, rounds_made: Int) -> Bool {
+  rounds_made == @rounds
+    or (@is_quick and is_settled(earlier.plus(polled), rounds_made, @last_part))
 }
 
 // Polls every part as far as `last_part` in turn, `rounds` times over. A quick run stops sooner if
@@ -84,13 +85,15 @@ pub fn make_run(rounds: Int, last_part: Part, is_quick: Bool) -> Run {
       invariant every index, call in take_turn.calls { call.result?.polled == polls[index] }
       invariant every index, polled in polls { Int(polled.part) == index % part_count }
       invariant tally.is_of(polls)
-      invariant is_over == (at == part_count and plan.stops_after(round + 1, tally))
+      invariant is_over
+        == (at == part_count
+          and (round + 1 == rounds or (is_quick and is_settled(tally, round + 1, last_part))))
       invariant if is_over { has_just_watched() }
 
       turn = take_turn(plan, round + 1, part, tally)
       proof diagnosis.tally_keeps_up(tally, polls, turn.polled)
       polls.push(turn.polled)
-      tally = tally.plus(turn.polled)
+      tally.add(turn.polled)
       is_over = turn.ends_run
     }
 
@@ -112,7 +115,7 @@ fn take_turn(plan: Plan, round: Int, part: Part, earlier: Tally) -> Turn {
   claim after listen returned _ { Echo.send_probe called }
 
   claim result.ends_run
-    == (part == plan.last_part and plan.stops_after(round, earlier.plus(result.polled)))
+    == (part == plan.last_part and plan.stops_with(result.polled, earlier, round))
   claim if result.ends_run { has_just_watched() }
 
   if part != plan.last_part { return Turn { polled: tester.poll(part), ends_run: false } }
@@ -120,13 +123,13 @@ fn take_turn(plan: Plan, round: Int, part: Part, earlier: Tally) -> Turn {
   // A round's last poll has the watch in place of its probe if the run is about to stop. But each
   // of those adds to its echo, so the probe can make a fault, and the watch can take one away.
   var polled = tester.ask(part)
-  if not plan.stops_after(round, earlier.plus(polled)) {
+  if not plan.stops_with(polled, earlier, round) {
     polled.probe()
-    if not plan.stops_after(round, earlier.plus(polled)) { return Turn { polled, ends_run: false } }
+    if not plan.stops_with(polled, earlier, round) { return Turn { polled, ends_run: false } }
   }
 
   polled.watch()
-  Turn { polled, ends_run: plan.stops_after(round, earlier.plus(polled)) }
+  Turn { polled, ends_run: plan.stops_with(polled, earlier, round) }
 }
 
 spec fn round_size(last_part: Part) -> Int { Int(last_part) + 1 }

@@ -24,12 +24,17 @@ pub type Tally {
 
 pub fn Tally.new() -> Tally { Tally {} }
 
-pub fn Tally.plus(self, poll: Poll) -> Tally {
+pub fn Tally.add(edit self, poll: Poll) {
   position = Int(poll.part)
+  @echoes = @echoes.plus(poll.echo)
+  @replies[position] = @replies[position].plus(poll.reply)
+  if poll.reply is not :silence { @silent_from = max(@silent_from, position + 1) }
+}
+
+// What the tally would be with one more poll.
+pub fn Tally.plus(self, poll: Poll) -> Tally {
   var next = self
-  next.echoes = @echoes.plus(poll.echo)
-  next.replies[position] = @replies[position].plus(poll.reply)
-  if poll.reply is not :silence { next.silent_from = max(@silent_from, position + 1) }
+  next.add(poll)
   next
 }
 
@@ -70,7 +75,7 @@ fn tally_of(polls: [Poll]) -> Tally {
 
     proof tally_keeps_up(tally, polls[..index], poll)
     prove polls[..index] + [poll] == polls[..index + 1]
-    tally = tally.plus(poll)
+    tally.add(poll)
   }
 
   tally
