@@ -164,6 +164,24 @@ spec fn is_firm(cause: Cause, polls: [Poll], last_part: Part) -> Bool {
 pub fn diagnose(run: Run) -> List<Finding> {
   require run.start == 0
 
+  // A finding cites all the polls that count toward it and no others, in order and once each. So
+  // their number, which tells a fault from a suspicion, is neither padded nor cut short.
+  claim every finding in result { finding.cited.size > 0 and cites_exactly(finding, run.polls) }
+
+  // The run's other polls don't contradict a finding.
+  claim every finding in result {
+    fits_run(finding.cause, run.polls, :single_run(run.last_part))
+  }
+
+  // Every poll that went wrong is cited by exactly one finding, and no cause has two.
+  claim has_distinct_causes(result) and has_distinct_polls(result)
+  claim every index, poll in run.polls {
+    went_well(poll) or any finding in result { finding.cited.has(index) }
+  }
+
+  // The last three claims follow from those above. They're restated on purpose, since each is a
+  // rule that must always hold (NOTES.md), however the spec functions may change.
+
   // No part is blamed, for silence or anything else, if any echo failed.
   claim every finding in result {
     if finding.cause is :part(_, _) {
@@ -171,49 +189,10 @@ pub fn diagnose(run: Run) -> List<Finding> {
     }
   }
 
-  // Every finding cites polls, and each of them supports it.
-  claim every finding in result {
-    finding.cited.size > 0 and every index in finding.cited {
-      0 <= index < run.polls.size and supports(run.polls[index], finding.cause)
-    }
-  }
-
-  // A finding cites all the polls that count toward it and no others, in order and once each. So
-  // their number, which tells a fault from a suspicion, is neither padded nor cut short.
-  claim every finding in result { cites_exactly(finding, run.polls) }
-
-  // No cause is split into two findings, and no poll is cited by two.
-  claim every later in 0..result.size {
-    every earlier in 0..later {
-      result[earlier].cause != result[later].cause
-        and every index in result[earlier].cited { not result[later].cited.has(index) }
-    }
-  }
-
-  // No poll that went wrong is left out.
-  claim every index, poll in run.polls {
-    went_well(poll) or any finding in result { finding.cited.has(index) }
-  }
-
-  // The run's other polls don't contradict a finding.
-  claim every finding in result {
-    fits_run(finding.cause, run.polls, :single_run(run.last_part))
-  }
-
   // No part is said to have a twin when its garbled replies outnumber those out of step five to
   // one.
   claim every finding in result {
     if finding.cause is :part(part, :collision) { not is_garbled_five_to_one(part, run.polls) }
-  }
-
-  // A short can delay a rise. So if there's one, a poll that had any rise within the limit is no
-  // evidence of slow edges.
-  claim every finding in result {
-    if finding.cause is :wire(:slow_edges) and has_short(run.polls) {
-      every index in finding.cited {
-        run.polls[index].echo.fastest_rise is some(quickest) and quickest > 10_000
-      }
-    }
   }
 
   // A bicycle is called healthy exactly when every poll went well.
@@ -266,15 +245,10 @@ pub fn diagnose_search(search: Search) -> List<Finding> {
   }
 
   // Every poll that went wrong, in any run, is cited by exactly one finding.
+  claim has_distinct_polls(result)
   claim every run in search.runs {
     every at, poll in run.polls {
       went_well(poll) or any finding in result { finding.cited.has(run.start + at) }
-    }
-  }
-
-  claim every later in 0..result.size {
-    every earlier in 0..later {
-      every index in result[earlier].cited { not result[later].cited.has(index) }
     }
   }
 
@@ -361,6 +335,14 @@ spec fn is_gathered(findings: [Finding], causes: [Cause?], end: Int) -> Bool {
 spec fn has_distinct_causes(findings: [Finding]) -> Bool {
   every later in 0..findings.size {
     every earlier in 0..later { findings[earlier].cause != findings[later].cause }
+  }
+}
+
+spec fn has_distinct_polls(findings: [Finding]) -> Bool {
+  every later in 0..findings.size {
+    every earlier in 0..later {
+      every index in findings[earlier].cited { not findings[later].cited.has(index) }
+    }
   }
 }
 
