@@ -1,12 +1,14 @@
 // The command line, which says what's wrong with the simulated bicycle and how to test it.
 import cli
+import system
 import ./bike/bike { Setup }
 import ./bike/cable { Rail, Short }
 import ./bike/node { Defect, DriftPercent, RatePercent }
 import ./parts { Part }
 import ./timing
 
-// Every poll is kept to be cited, so the rounds set how much memory a run takes.
+// Every poll is kept to be cited, so the rounds set how much memory a run takes. A condition's
+// message can't name a constant, so this line alone has the limit.
 type Rounds = Int where it >= 1, "must be at least 1", it <= 200_000, "must be at most 200000"
 
 // A wire that takes much longer to rise can't be told from one that's shorted to ground.
@@ -68,23 +70,32 @@ pub Options is cli.Cli {
 // Returns the options, and the bicycle that they describe.
 pub fn parse(words: [Str]) -> (Options, Setup) {
   (plain_words, places) = split_places(words)
-  chosen = cli.parse<Options>("bikebus", plain_words) catch e { fail reworded(e, plain_words) }
+  chosen = cli.parse<Options>("bikebus", plain_words) catch e {
+    fail with_own_reason(e, plain_words)
+  }
+
   (chosen, chosen.setup(places))
 }
 
-// Gives the reason for two values that std/cli refuses before any `where` of ours could see them.
-fn reworded(take refusal: cli.Error, words: [Str]) -> cli.Error {
+// std/cli refuses some values in its own words, before any `where` of ours could give the reason.
+fn with_own_reason(take refusal: cli.Error, words: [Str]) -> cli.Error {
   at = refusal.position else return refusal
   value = words[at].trim_prefix("{refusal.name}=")
-  if refusal.name == "--rounds" and is_too_large_for_int(value) {
-    return cli.invalid("bikebus", "--rounds: must be at most 200000")
-  }
+  too_many_rounds(refusal.name, value) else battery_unplugged(refusal.name, value) else refusal
+}
 
-  if refusal.name == "--unplug" and value == "battery" {
-    return cli.invalid("bikebus", "--unplug: the battery can't be unplugged")
-  }
+// std/cli would only call the number "out of range". It gets the refusal of the largest Int
+// instead, which is the one that Rounds gives.
+fn too_many_rounds(option: Str, value: Str) -> cli.Error? {
+  if option != "--rounds" or not is_too_large_for_int(value) { return none }
+  _ = cli.parse<Options>("bikebus", [option, "{Int.max_value()}"]) catch e { return e }
+  panic("Rounds has an upper limit")
+}
 
-  refusal
+// std/cli would only list the other four parts.
+fn battery_unplugged(option: Str, value: Str) -> cli.Error? {
+  if option != "--unplug" or value != "battery" { return none }
+  cli.invalid("bikebus", "--unplug: the battery can't be unplugged")
 }
 
 fn is_too_large_for_int(number: Str) -> Bool {
@@ -102,7 +113,7 @@ type Places = Map<Text, Text?>
 fn split_places(words: [Str]) -> (List<Str>, Places) {
   var plain_words = List<Str>(), places: Places = Map()
   for at, word in words {
-    option = if at == 0 or word.starts_with("--") { word.cut('=').0 } else { words[at - 1] }
+    option = option_of(words, at)
     if option is "--short" | "--chafe" | "--rise" {
       (plain, place) = word.cut('@')
       plain_words.push(plain)
@@ -115,12 +126,23 @@ fn split_places(words: [Str]) -> (List<Str>, Places) {
   (plain_words, places)
 }
 
+// The option whose value the word at `at` would hold. A value is either joined to its option, as in
+// --rise=40, or is the word after it. std/cli takes no word that starts with -- as a value, so such
+// a word can only be an option itself.
+fn option_of(words: [Str], at: Int) -> Str {
+  is_separate_value = at > 0 and not words[at].starts_with("--")
+  if is_separate_value { return words[at - 1] }
+
+  (name, _) = words[at].cut('=')
+  name
+}
+
 fn stretch_of(option: Literal, places: Places) -> Part {
   some(some(name)) = places.get(option) else return :battery
-  Part.from_name(name) else fail cli.invalid(
-    "bikebus",
-    "{option}: the place has to be one of battery, motor, pedals, display, light",
-  )
+  if Part.from_name(name) is some(stretch) { return stretch }
+
+  choices = system.unquoted_line(Part.all.map(part => "{part.name}").join(", "))
+  fail cli.invalid("bikebus", "{option}: the place has to be one of {choices}")
 }
 
 fn Options.setup(self, places: Places) -> Setup {
