@@ -45,6 +45,7 @@ pub fn search(stand: Stand, take first: Run) -> Search {
 
   var runs: List<Run> = [first]
   while runs.last() is some(latest) and latest.has_failed_echo() {
+    // Each run that's added keeps to the rule that a Search claims of them all.
     invariant are_in_sequence(runs)
 
     nearer = latest.last_part.previous() else break

@@ -71,10 +71,10 @@ fn tally_of(polls: [Poll]) -> Tally {
 
   var tally = Tally()
   for index, poll in polls {
+    // It's the tally of the polls so far.
     invariant tally.is_of(polls[..index])
 
     proof tally_keeps_up(tally, polls[..index], poll)
-    prove polls[..index] + [poll] == polls[..index + 1]
     tally.add(poll)
   }
 

@@ -26,13 +26,10 @@ proof fn replies_keep_up(own: BadReplies, part: Part, polls: [Poll], poll: Poll)
 
 proof fn cause_is_right(tally: Tally, polls: [Poll], procedure: Procedure, index: Int) {
   require 0 <= index < polls.size and tally.is_of(polls)
-  claim is_explained(polls[index], tally.explain(polls[index], procedure), polls, procedure) by {
-    cases polls[index].echo.verdict()
-  }
+  claim is_explained(polls[index], tally.explain(polls[index], procedure), polls, procedure)
 
   echoes_are_summed_up(tally.echoes, polls)
   prove tally.replies[Int(polls[index].part)].is_of(polls[index].part, polls)
-  if procedure is :single_run(last_part) { cut_is_found(tally, polls, last_part) }
 }
 
 proof fn echoes_are_summed_up(echoes: Echoes, polls: [Poll]) {
@@ -49,12 +46,6 @@ proof fn cut_is_found(tally: Tally, polls: [Poll], last_part: Part) {
     == (last_part is not :battery and is_silent_from(Int(last_part) - 1, polls))
   claim every first: Part {
     (tally.cut_before(last_part) == first) == is_cut_before(first, polls, last_part)
-  }
-
-  prove every position in 0..5 {
-    (tally.silent_from <= position) == is_silent_from(position, polls)
-  } by {
-    prove Int(Part.all[position]) == position
   }
 }
 
@@ -214,7 +205,6 @@ proof fn bad_replies_give_fault(
   spec count = polls.count(poll => counts_toward(poll, :part(part, fault), polls))
   claim if count >= 3 { gives_fault(polls, last_part) }
 
-  cut_is_found(tally, polls, last_part)
   cause: Cause = if fault is :silent
       and tally.cut_before(last_part) is some(first)
       and Int(part) >= Int(first) {
