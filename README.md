@@ -95,7 +95,7 @@ doesn't stop before its 20th round, whatever other FAULT they give. Raise `--rou
 those 20.
 
 `--quick` works with `--unplug`, and each run of `--locate` stops by its own polls. A sound bicycle
-gets all its rounds, and the exit code is the same as without `--quick`.
+gets all its rounds in the usual time, and the exit code is the same as without `--quick`.
 
 ## How the tester judges the wire and the parts
 
@@ -165,6 +165,7 @@ of memory or loses its output. These things are proved:
   once, and rises in the time that the echo measured, which is at most 10 us. Each edge may be
   0.25 us early or late. A good echo doesn't prove that a wire is that clean.
 - **Nothing on the wire can make the decoder crash or allocate memory.**
+- **An echo is called good exactly as described above,** given what was counted and timed.
 - **No part is blamed on polls from a run in which an echo failed.**
 - **Every finding cites polls that support it,** and every poll that went wrong is cited by exactly
   one finding. Each finding gets a paragraph in the report, with the right label.
@@ -181,8 +182,9 @@ These things are only tested:
 - The simulated cable is clean, its parts calibrate their clocks, and replies have the right layout
   and checksum.
 - Bad replies are rightly sorted into wrong rate, out of step, garbled and missing.
-- `--quick` leaves the exit code as it is, and on a sound wire a longer run takes back none of the
-  FAULTs that it stopped for.
+- `--quick` leaves the exit code as it is, and the parts their clocks and luck up to a final watch.
+- A longer run takes back none of a quick run's FAULTs for a cut, a twin, or a dead, flaky or
+  garbling part.
 - The report's wording, its summary and its lists of poll numbers are right, and `--log` prints
   every poll.
 - The command line is read as `--help` says.
